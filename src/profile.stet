@@ -18,3 +18,34 @@ fn is_id(text: Str) -> Bool {
 fn is_name(text: Str) -> Bool {
   1 <= text.size <= max_name_size and not text.chars.any(char => char.is_unsafe_to_print())
 }
+
+// Whether `a` survives a merge with `b`. The earliest record wins, and then the lowest identifier.
+// A shorter identifier is lower, so that 9 comes before 10.
+fn outranks(a: Profile, b: Profile) -> Bool {
+  if a.recorded != b.recorded { return a.recorded < b.recorded }
+  if a.id.size != b.id.size { return a.id.size < b.id.size }
+  a.id < b.id
+}
+
+pub fn choose_survivor(a: Profile, b: Profile) -> Profile {
+  claim result == a or result == b
+  claim result.recorded <= a.recorded and result.recorded <= b.recorded
+  claim if a.recorded == b.recorded {
+    not is_lower(a.id, result.id) and not is_lower(b.id, result.id)
+  }
+
+  if outranks(b, a) { b } else { a }
+}
+
+spec fn is_lower(a: Id, b: Id) -> Bool { a.size < b.size or (a.size == b.size and a < b) }
+
+// The directory never holds two different profiles with one identifier.
+pub proof fn argument_order_is_ignored(a: Profile, b: Profile) {
+  require a.id != b.id or a == b
+
+  claim choose_survivor(a, b) == choose_survivor(b, a)
+}
+
+pub proof fn grouping_is_ignored(a: Profile, b: Profile, c: Profile) {
+  claim choose_survivor(choose_survivor(a, b), c) == choose_survivor(a, choose_survivor(b, c))
+}
