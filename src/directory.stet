@@ -1,18 +1,27 @@
-// All the profiles. Nothing here waits or uses a port.
+// All the profiles, and which of them have been merged. Nothing here waits or uses a port.
 import bytes { Bytes }
 import server/state_machine
-import ./profile { Id, Profile }
+import ./profile { choose_survivor, Id, Profile }
+import ./union_find { UnionFind }
 
+// The other fields refer to a profile by its position in `profiles`.
 pub type Directory {
   profiles: List<Profile> = [],  // These are never changed or removed.
   positions: Map<Id, Size> = Map(),
+  groups: UnionFind = UnionFind.new(),
+  survivors: List<Size> = [],  // A group's survivor is at its root. The other entries are stale.
 }
 
-pub type Refusal = id_taken
+pub type Refusal = id_taken | unknown_id
 
 pub fn Directory.new() -> Directory { Directory {} }
 
-pub fn Directory.look_up(self, id: Id) -> Profile? { @profiles[try @positions.get(id)] }
+// Returns the profile that survives in id's group, or none if id was never added.
+pub fn Directory.look_up(self, id: Id) -> Profile? {
+  @profiles[@survivor_of(try @positions.get(id))]
+}
+
+fn Directory.survivor_of(self, position: Size) -> Size { @survivors[@groups.find(position)] }
 
 // Adding the very same profile again changes nothing, so that an import can be repeated.
 pub fn Directory.add(edit self, profile: Profile) {
@@ -22,13 +31,27 @@ pub fn Directory.add(edit self, profile: Profile) {
   }
 
   @positions[profile.id] = @profiles.size
+  @survivors.push(@profiles.size)
+  @groups.add()
   @profiles.push(profile)
+}
+
+// Joins the groups of a and b, and returns the identifier that survives.
+pub fn Directory.merge(edit self, a: Id, b: Id) -> Id {
+  first = @survivor_of(@positions.get(a) else fail Refusal.unknown_id)
+  second = @survivor_of(@positions.get(b) else fail Refusal.unknown_id)
+  survivor = choose_survivor(@profiles[first], @profiles[second]).id
+  if first == second { return survivor }
+
+  root = @groups.union(first, second)
+  @survivors[root] = if survivor == @profiles[first].id { first } else { second }
+  survivor
 }
 
 // ## Snapshots
 
 // A snapshot holds only the facts, so the layout in memory can change without a migration.
-pub type SnapshotRow = profile(Profile)
+pub type SnapshotRow = profile(Profile) | absorbed(id: Id, survivor: Id)
 
 pub SnapshotRow is Bytes
 
@@ -37,11 +60,18 @@ pub Directory is state_machine.InRows {
 
   fn each_row(self, save: fn(take SnapshotRow)) {
     for profile in @profiles { save(:profile(profile)) }
+    for position, profile in @profiles {
+      survivor = @survivor_of(position)
+      if survivor != position { save(:absorbed(profile.id, @profiles[survivor].id)) }
+    }
   }
 
   fn restore(edit self, row: SnapshotRow) {
     match row {
       :profile(profile) => @add(profile) catch _ { panic("a snapshot has each identifier once") }
+      :absorbed(id, survivor) => {
+        _ = @merge(id, survivor) catch _ { panic("a snapshot has its profiles first") }
+      }
     }
   }
 }

@@ -6,8 +6,8 @@ import server/state_machine
 import ./directory { Directory, Refusal }
 import ./profile { Id, Profile }
 
-pub type Command = add(Profile)
-pub type Answer = added
+pub type Command = add(Profile) | merge(Id, Id)
+pub type Answer = added | merged(survivor: Id)
 
 Command is Bytes
 
@@ -31,5 +31,6 @@ fn execute(edit directory: Directory, command: Command) -> Answer {
       directory.add(profile)
       :added
     }
+    :merge(a, b) => :merged(directory.merge(a, b))
   }
 }

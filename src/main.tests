@@ -30,18 +30,67 @@ test "an import can be repeated, but can't give an identifier to another record"
   })
 }
 
-test "profiles come back from the log after a power failure, and from a snapshot after a stop" {
+// Adds four records of Ann, of which R-7 is the earliest, and one of Bo.
+fn import_profiles() {
+  for profile in [
+    "E-2 2015-10-03 Ann Lee",
+    "R-7 1998-06-12 Ann Marie Lee",
+    "D-10 2004-01-20 A. Lee",
+    "D-9 2004-01-20 Dr Ann Lee",
+    "R-1 1971-05-30 Bo Chan",
+  ] {
+    expect send("import", "ADD {profile}") == "OK"
+  }
+}
+
+test "every identifier in two merged groups finds the earliest record" {
   with_server(() => {
-    expect send("first", "ADD R-7 1998-06-12 Ann") == "OK"
+    import_profiles()
+    expect send("staff", "MERGE D-10 D-9") == "OK D-9"
+    expect send("staff", "MERGE E-2 R-7") == "OK R-7"
+    expect send("door", "LOOKUP D-10") == "OK D-9 2004-01-20 Dr Ann Lee"
+
+    expect send("staff", "MERGE D-10 E-2") == "OK R-7"
+    for id in ["E-2", "R-7", "D-10", "D-9"] {
+      expect send("door", "LOOKUP {id}") == "OK R-7 1998-06-12 Ann Marie Lee"
+    }
+
+    expect send("door", "LOOKUP R-1") == "OK R-1 1971-05-30 Bo Chan"
+  })
+}
+
+test "repeating a merge or an import, or merging a profile with itself, changes nothing" {
+  with_server(() => {
+    import_profiles()
+    expect send("staff", "MERGE E-2 E-2") == "OK E-2"
+    for _ in 0..2 { expect send("staff", "MERGE E-2 R-7") == "OK R-7" }
+    import_profiles()
+    expect send("staff", "MERGE E-2 E-2") == "OK R-7"
+  })
+}
+
+test "a merge that names an unknown identifier is refused" {
+  with_server(() => {
+    import_profiles()
+    for ids in ["R-7 X", "X R-7", "X X"] { expect send("staff", "MERGE {ids}") == "ERR unknown_id" }
+  })
+}
+
+test "merges come back from the log after a power failure, and from a snapshot after a stop" {
+  with_server(() => {
+    import_profiles()
+    expect send("first", "MERGE E-2 D-9") == "OK D-9"
     power_loss()
     start([])
-    expect send("second", "LOOKUP R-7") == "OK R-7 1998-06-12 Ann"
+    expect send("second", "LOOKUP E-2") == "OK D-9 2004-01-20 Dr Ann Lee"
 
     since = checkpoint()
     send_sigterm()
     expect since.exit_codes() == [0]
     start([])
-    expect send("third", "LOOKUP R-7") == "OK R-7 1998-06-12 Ann"
+    expect send("third", "LOOKUP E-2") == "OK D-9 2004-01-20 Dr Ann Lee"
+    expect send("third", "MERGE R-7 E-2") == "OK R-7"
+    expect send("third", "LOOKUP D-9") == "OK R-7 1998-06-12 Ann Marie Lee"
   })
 }
 

@@ -14,8 +14,9 @@ pub type BadLine = bad_command | bad_arguments | bad_id | bad_date | bad_name
 pub fn parse(line: [u8]) -> Request {
   match line.words_n(4) {
     ["ADD", id, date, name] => :execute(:add(parse_profile(id, date, name)))
+    ["MERGE", a, b] => :execute(:merge(parse_id(a), parse_id(b)))
     ["LOOKUP", id] => :look_up(parse_id(id))
-    ["ADD" | "LOOKUP", ..] => fail BadLine.bad_arguments
+    ["ADD" | "MERGE" | "LOOKUP", ..] => fail BadLine.bad_arguments
     else => fail BadLine.bad_command
   }
 }
@@ -41,9 +42,10 @@ fn parse_name(words: [u8]) -> Name {
 pub fn format_reply(reply: Reply) -> Text {
   match reply {
     :answered(:added) => "OK"
+    :answered(:merged(survivor)) => "OK {survivor}"
     :looked_up(some(profile)) => "OK {profile.id} {profile.recorded} {profile.name}"
     :looked_up(none) => "ERR unknown_id"
-    :refused(:id_taken) => "ERR id_taken"
+    :refused(reason) => "ERR {reason.name}"
     :failed(failure) => if failure.had_no_effect() { "ERR unavailable" } else { "ERR unconfirmed" }
   }
 }

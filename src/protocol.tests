@@ -9,6 +9,8 @@ expect added_name("ADD  7  1998-06-12  Ann  van Lee ") == "Ann  van Lee"
 expect parse("") fails :bad_command
 expect parse("lookup 7") fails :bad_command
 expect parse("LOOKUP 7 8") fails :bad_arguments
+expect parse("MERGE 7") fails :bad_arguments
+expect parse("MERGE 7 8 9") fails :bad_arguments
 expect parse("ADD 7 1998-06-12 ") fails :bad_arguments
 expect parse("LOOKUP é") fails :bad_id
 expect parse("ADD 7 1998-02-29 Ann") fails :bad_date

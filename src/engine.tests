@@ -1,0 +1,50 @@
+import ./model { Model, Number, Step, Year }
+import ./protocol
+
+fn reply_to(edit directory: Directory, step: Step) -> Text {
+  request = protocol.parse(step.line()) catch _ { panic("a step's line is valid") }
+  match request {
+    :look_up(id) => protocol.format_reply(:looked_up(directory.look_up(id)))
+    :execute(command) => {
+      answer = execute(edit directory, command) catch reason {
+        return protocol.format_reply(:refused(reason))
+      }
+
+      protocol.format_reply(:answered(answer))
+    }
+  }
+}
+
+fn through_snapshot(directory: Directory) -> Directory {
+  var restored = Directory.new()
+  directory.each_row(row => restored.restore(row))
+  restored
+}
+
+type Event = step(Step) | restart
+
+// The first four profiles are added beforehand, so that most merges have something to join.
+test "every reply agrees with the model, across snapshots" (years: [Year; 4], events: List<Event>) {
+  var directory = Directory.new(), model = Model.new()
+  imports = List.filled_by(4, i => Event.step(:add(Number(7 + i), years[i])))
+  for event in imports + events {
+    match event {
+      :step(step) => expect reply_to(edit directory, step) == model.reply_to(step)
+      :restart => directory = through_snapshot(directory)
+    }
+
+    for id in 7..=12 {
+      expect reply_to(edit directory, :look_up(id)) == model.reply_to(:look_up(id))
+    }
+  }
+}
+
+test "the order of the merges doesn't matter" (years: [Year; 6], pairs: List<(Number, Number)>) {
+  var forward = Directory.new(), backward = Directory.new()
+  for i, year in years { _ = reply_to(edit forward, :add(7 + i, year)) }
+  for i, year in reverse years { _ = reply_to(edit backward, :add(7 + i, year)) }
+  for (a, b) in pairs { _ = reply_to(edit forward, :merge(a, b)) }
+  for (a, b) in reverse pairs { _ = reply_to(edit backward, :merge(b, a)) }
+
+  for id in 7..=12 { expect forward.look_up("{id}") == backward.look_up("{id}") }
+}

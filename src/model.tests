@@ -1,0 +1,52 @@
+// A slow, plain version of the service, written from the spec. It calls none of the real code, and
+// gives its answers as the protocol's lines.
+
+// There are few identifiers and years, so that steps overlap and dates tie. The identifiers have
+// one digit or two.
+pub type Number = Int where 7 <= it <= 12
+pub type Year = Int where 1990 <= it <= 1992
+
+pub type Step = add(Number, Year) | merge(Number, Number) | look_up(Number)
+
+pub fn Step.line(self) -> Text {
+  match self {
+    :add(id, year) => "ADD {id} {year}-06-01 Person {id}"
+    :merge(a, b) => "MERGE {a} {b}"
+    :look_up(id) => "LOOKUP {id}"
+  }
+}
+
+// Each group is a sorted list of (year, identifier), so its survivor comes first.
+pub type Model { groups: List<List<(Year, Number)>> = [] }
+
+pub fn Model.new() -> Model { Model {} }
+
+fn Model.group_of(self, id: Number) -> List<(Year, Number)>? {
+  @groups.first_where(group => group.any(record => record.1 == id))
+}
+
+pub fn Model.reply_to(edit self, step: Step) -> Text {
+  match step {
+    :add(id, year) => {
+      if @group_of(id) is some(group) {
+        return if group.has((year, id)) { "OK" } else { "ERR id_taken" }
+      }
+
+      @groups.push([(year, id)])
+      "OK"
+    }
+    :merge(a, b) => {
+      first = @group_of(a) else return "ERR unknown_id"
+      second = @group_of(b) else return "ERR unknown_id"
+      joined = Set.of(first + second).keys().sorted()
+      @groups.retain(group => group != first and group != second)
+      @groups.push(joined)
+      "OK {joined[0].1}"
+    }
+    :look_up(id) => {
+      group = @group_of(id) else return "ERR unknown_id"
+      (year, survivor) = group[0]
+      "OK {survivor} {year}-06-01 Person {survivor}"
+    }
+  }
+}
