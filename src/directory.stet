@@ -4,6 +4,10 @@ import server/state_machine
 import ./profile { choose_survivor, Id, Profile }
 import ./union_find { UnionFind }
 
+// This many of the longest identifiers fit in a log's field of 1,000 bytes. With no limit, a huge
+// group that's absorbed again and again would fill the log.
+const max_listed = 15
+
 // The other fields refer to a profile by its position in `profiles`.
 pub type Directory {
   profiles: List<Profile> = [],  // These are never changed or removed.
@@ -13,6 +17,13 @@ pub type Directory {
 }
 
 pub type Refusal = id_taken | unknown_id
+
+// What a merge did. An identifier is absorbed if the merge gave it a new survivor.
+pub data Merge {
+  survivor: Id,
+  absorbed: List<Id>,  // At most `max_listed` of them, beginning with their former survivor.
+  absorbed_count: Size,
+}
 
 pub fn Directory.new() -> Directory { Directory {} }
 
@@ -36,16 +47,31 @@ pub fn Directory.add(edit self, profile: Profile) {
   @profiles.push(profile)
 }
 
-// Joins the groups of a and b, and returns the identifier that survives.
-pub fn Directory.merge(edit self, a: Id, b: Id) -> Id {
+// Joins the groups of a and b.
+pub fn Directory.merge(edit self, a: Id, b: Id) -> Merge {
   first = @survivor_of(@positions.get(a) else fail Refusal.unknown_id)
   second = @survivor_of(@positions.get(b) else fail Refusal.unknown_id)
   survivor = choose_survivor(@profiles[first], @profiles[second]).id
-  if first == second { return survivor }
+  if first == second { return Merge { survivor, absorbed: [], absorbed_count: 0 } }
 
-  root = @groups.union(first, second)
-  @survivors[root] = if survivor == @profiles[first].id { first } else { second }
-  survivor
+  (winner, loser) = if survivor == @profiles[first].id { (first, second) } else { (second, first) }
+  absorbed = @list_group(loser)
+  absorbed_count = @groups.members(loser).size
+
+  root = @groups.union(winner, loser)
+  @survivors[root] = winner
+  Merge { survivor, absorbed, absorbed_count }
+}
+
+// Returns up to `max_listed` identifiers of a survivor's group, beginning with its own.
+fn Directory.list_group(self, survivor: Size) -> List<Id> {
+  var ids: List<Id> = [@profiles[survivor].id]
+  for member in @groups.members(survivor) {
+    if ids.size == max_listed { break }
+    if member != survivor { ids.push(@profiles[member].id) }
+  }
+
+  ids
 }
 
 // ## Snapshots

@@ -3,11 +3,11 @@
 import bytes { Bytes }
 import error
 import server/state_machine
-import ./directory { Directory, Refusal }
+import ./directory { Directory, Merge, Refusal }
 import ./profile { Id, Profile }
 
 pub type Command = add(Profile) | merge(Id, Id)
-pub type Answer = added | merged(survivor: Id)
+pub type Answer = added | merged(Merge)
 
 Command is Bytes
 

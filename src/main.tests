@@ -94,6 +94,41 @@ test "merges come back from the log after a power failure, and from a snapshot a
   })
 }
 
+fn merge_lines(since: scenarios.Checkpoint) -> List<Text> {
+  since.log_lines().filter(line => line.contains("merge"))
+}
+
+test "each merge is logged once, with the survivor and the identifiers that it absorbed" {
+  with_server(() => {
+    import_profiles()
+    since = checkpoint()
+    for ids in ["D-10 D-9", "R-7 D-10", "D-9 R-7", "R-7 X"] { _ = send("staff", "MERGE {ids}") }
+
+    // Replaying the saved merges doesn't log them again.
+    power_loss()
+    start([])
+    expect merge_lines(since) == [
+      `info: merged survivor="D-9" absorbed="D-10" absorbed_count=1`,
+      `info: merged survivor="R-7" absorbed="D-9 D-10" absorbed_count=2`,
+      `info: already merged survivor="R-7" absorbed="" absorbed_count=0`,
+    ]
+  })
+}
+
+test "when a large group is absorbed, the log lists 15 identifiers in full and counts them all" {
+  with_server(() => {
+    ids = List.filled_by(17, i => i.zero_pad(64))
+    for id in ids { expect send("import", "ADD {id} 1998-06-12 Ann") == "OK" }
+    for id in ids[2..] { expect send("staff", "MERGE {ids[1]} {id}") == "OK {ids[1]}" }
+
+    since = checkpoint()
+    expect send("staff", "MERGE {ids[16]} {ids[0]}") == "OK {ids[0]}"
+    listed = ids[1..16].join(" ")
+    expect merge_lines(since)
+      == ["info: merged survivor=\"{ids[0]}\" absorbed=\"{listed}\" absorbed_count=16"]
+  })
+}
+
 test "a bad argument leaves the connection open, and a line that isn't a command closes it" {
   with_server(() => {
     reply = write_bytes("stranger", "LOOKUP\nHELLO\nADD R-7 1998-06-12 Ann\n", 1s)

@@ -42,7 +42,7 @@ fn parse_name(words: [u8]) -> Name {
 pub fn format_reply(reply: Reply) -> Text {
   match reply {
     :answered(:added) => "OK"
-    :answered(:merged(survivor)) => "OK {survivor}"
+    :answered(:merged(merge)) => "OK {merge.survivor}"
     :looked_up(some(profile)) => "OK {profile.id} {profile.recorded} {profile.name}"
     :looked_up(none) => "ERR unknown_id"
     :refused(reason) => "ERR {reason.name}"

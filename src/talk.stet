@@ -1,9 +1,10 @@
 // Handles one connection: it reads each line, passes it to the engine, and sends the reply.
+import logging
 import net
 import server/listener
 import server/state_machine
 import ./engine { Engine }
-import ./protocol
+import ./protocol { Reply, Request }
 
 const max_line_size = 1_024
 
@@ -22,8 +23,28 @@ pub fn handle_connection(edit connection: listener.Connection) {
     }
 
     for reply in state_machine.call_all(Engine, [request]) {
+      log_outcome(request, reply)
       connection.send("{protocol.format_reply(reply)}\n")
     }
+  }
+}
+
+fn log_outcome(request: Request, reply: Reply) {
+  match reply {
+    :answered(:merged(merge)) => logging.log(
+      :info,
+      if merge.absorbed_count == 0 { "already merged" } else { "merged" },
+      fields: [("survivor", "{merge.survivor}"), ("absorbed", "{merge.absorbed.join(" ")}")],
+      numbers: [("absorbed_count", merge.absorbed_count)],
+    )
+    :failed(failure) => {
+      if request is :execute(:merge(a, b)) and not failure.had_no_effect() {
+        logging.warn("unconfirmed merge", [("a", "{a}"), ("b", "{b}"), ("error", "{failure}")])
+      } else {
+        logging.warn("request failed", [("error", "{failure}")])
+      }
+    }
+    :answered(:added) | :refused(_) | :looked_up(_) => {}
   }
 }
 
