@@ -1,5 +1,8 @@
 // These tests run the real main on a simulated network, disk and clock.
-import server/scenarios { checkpoint, close, power_loss, send_sigterm, start, write_bytes }
+import server/scenarios {
+  checkpoint, close, power_loss, send_sigterm, set_disk_fault, start, write_bytes,
+  write_bytes_until,
+}
 
 with scenarios
 
@@ -135,6 +138,37 @@ test "a bad argument leaves the connection open, and a line that isn't a command
     expect reply.bytes() == "ERR bad_arguments\nERR bad_command\n"
     expect reply.is_closed()
     expect send("door", "LOOKUP R-7") == "ERR unknown_id"
+  })
+}
+
+test "requests that are sent together are answered in order, even before a line that's too long" {
+  with_server(() => {
+    import_profiles()
+    lines = "LOOKUP E-2\nMERGE E-2 R-7\r\nMERGE E-2\nLOOKUP E-2\n{"x".repeat(1_025)}\n"
+    expect write_bytes("staff", lines, 1s).bytes().utf8_lossy().lines() == [
+      "OK E-2 2015-10-03 Ann Lee",
+      "OK R-7",
+      "ERR bad_arguments",
+      "OK R-7 1998-06-12 Ann Marie Lee",
+      "ERR too_long",
+    ]
+  })
+}
+
+test "an import doesn't wait for the disk once for each profile" {
+  with_server(() => {
+    set_disk_fault(:slow(100ms))
+    lines = List.filled_by(600, i => "ADD {i} 1998-06-12 Ann\n").join("")
+    expected = "OK\n".repeat(600)
+    reply = write_bytes_until("import", lines, 2s, so_far => so_far.bytes().size >= expected.size)
+    expect reply.bytes() == expected
+  })
+}
+
+test "a request is answered while the next one is still arriving" {
+  with_server(() => {
+    expect write_bytes("door", "LOOKUP 1\nLOOK", 1s).bytes() == "ERR unknown_id\n"
+    expect send("door", "UP 2") == "ERR unknown_id"
   })
 }
 

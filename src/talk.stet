@@ -1,31 +1,52 @@
-// Handles one connection: it reads each line, passes it to the engine, and sends the reply.
+// Handles one connection: it reads requests, passes them to the engine, and replies in order.
 import logging
 import net
 import server/listener
 import server/state_machine
 import ./engine { Engine }
-import ./protocol { Reply, Request }
+import ./protocol { BadLine, Reply, Request }
 
 const max_line_size = 1_024
+const max_batch_size = 256  // Other clients wait while the engine runs a batch.
 
-pub const options: listener.Options = listener.Options { shutdown_timeout: 4s }
+pub const options: listener.Options = listener.Options {
+  shutdown_timeout: 4s,
+  memory_per_connection: 2 * max_batch_size * max_line_size,  // a batch and its replies
+}
+
+// Requests that arrived together, and so can share one wait for the disk. A bad line ends a batch.
+type Batch { requests: List<Request>, bad_line: BadLine? = none }
 
 pub fn handle_connection(edit connection: listener.Connection) {
   loop {
     connection.mark_idle()  // A shutdown doesn't wait for a connection that is between requests.
-    line = connection.read_line(max_line_size)
-    request = protocol.parse(line) catch reason {
+    batch = read_batch(edit connection)
+    replies = state_machine.call_all(Engine, batch.requests)
+
+    // Log first, since sending fails if the client has gone.
+    for index, reply in replies { log_outcome(batch.requests[index], reply) }
+    connection.send(replies.map(reply => "{protocol.format_reply(reply)}\n").join(""))
+
+    if batch.bad_line is some(reason) {
       connection.send("{protocol.format_bad_line(reason)}\n")
 
       // The client may be speaking another protocol, so its later lines mustn't run as commands.
       if reason is :bad_command { return }
-      continue
     }
+  }
+}
 
-    for reply in state_machine.call_all(Engine, [request]) {
-      log_outcome(request, reply)
-      connection.send("{protocol.format_reply(reply)}\n")
-    }
+// Waits for one line, and then takes those that have already arrived.
+fn read_batch(edit connection: listener.Connection) -> Batch {
+  var requests = List<Request>()
+  loop {
+    line = connection.read_line(max_line_size)
+    request = protocol.parse(line) catch reason { return Batch { requests, bad_line: reason } }
+    requests.push(request)
+
+    // A line that's too long is left for the next batch, so that this one is still answered.
+    has_next_line = connection.buffered().first_items(max_line_size + 1).has('\n')
+    if not has_next_line or requests.size == max_batch_size { return Batch { requests } }
   }
 }
 
