@@ -1,8 +1,11 @@
 // These tests run the real main on a simulated network, disk and clock.
+import concurrency_check { Call, Timing }
+import tasks
 import server/scenarios {
-  checkpoint, close, power_loss, send_sigterm, set_disk_fault, start, write_bytes,
+  checkpoint, close, power_loss, send_sigterm, set_disk_fault, start, wait, write_bytes,
   write_bytes_until,
 }
+import ./model { Model, Step }
 
 with scenarios
 
@@ -186,5 +189,165 @@ test "a line that's cut off isn't run" {
     expect write_bytes("import", "ADD R-7 1998-06-12 An", 1s).bytes() == ""
     close("import")
     expect send("door", "LOOKUP R-7") == "ERR unknown_id"
+  })
+}
+
+// ## Races and failures
+
+type History = List<Call<Step, Text>>
+
+// Returns the reply, or none if the client can't tell what became of its request.
+fn attempt(connection: Str, step: Step) -> Text? {
+  reply = send(connection, step.line())
+  if reply is not "" | "ERR unconfirmed" { return reply }
+  close(connection)  // so that a late reply isn't taken for the next request's
+  none
+}
+
+// Runs the clients at the same time, each with its own steps and connection.
+fn run_clients(name: Str, clients: [List<Step>]) -> History {
+  pace = Timing { gaps: [0s, 1ms, 150ms] }
+  calls = tasks.map_index(clients.size, client => {
+    clients[client].map(step => {
+      concurrency_check.call_or_unknown(step, pace, each => attempt("{name}-{client}", each))
+    })
+  })
+
+  concurrency_check.merge(calls)
+}
+
+// Each of these has to be answered, so that a server that stays down can't pass.
+fn run_in_turn(name: Str, steps: List<Step>) -> History {
+  calls = run_clients(name, [steps])
+  expect calls.all(call => call.result is some(reply) and reply != "ERR unavailable")
+  calls
+}
+
+fn add_five() -> History {
+  run_in_turn("import", [
+    :add(7, 1992),
+    :add(8, 1991),
+    :add(9, 1991),
+    :add(10, 1991),
+    :add(11, 1990),
+  ])
+}
+
+fn look_up_all(name: Str) -> History { run_in_turn(name, List.filled_by(6, i => :look_up(7 + i))) }
+
+// Returns a call whose reply the model can't give, in any order that the calls' times allow.
+fn unexplained(calls: History) -> Call<Step, Text>? {
+  concurrency_check.find_violation(Model.new(), calls, (model, call) => {
+    call.result == "ERR unavailable" or call.result == model.reply_to(call.request)
+  })
+}
+
+test "clients that act at once get answers that they could have got by taking turns" {
+  with_server(() => {
+    before = add_five()
+    during = simulate(only: [], () => run_clients("client", [
+      [:merge(7, 10), :look_up(7), :merge(12, 7)],
+      [:merge(10, 9), :add(12, 1990), :look_up(10)],
+      [:merge(8, 7), :add(12, 1992), :merge(11, 9)],
+      [:look_up(7), :look_up(10), :look_up(12), :look_up(7)],
+    ]))
+
+    expect during.all(call => call.result is some(reply) and reply != "ERR unavailable")
+    expect unexplained(before + during + look_up_all("after")) is none
+  })
+}
+
+test "so do clients with any requests" (a: [Step; 4], b: [Step; 4], c: [Step; 4]) {
+  with_server(() => {
+    before = add_five()
+    during = run_clients("client", [a.list(), b.list(), c.list()])
+    expect during.all(call => call.result is some(reply) and reply != "ERR unavailable")
+    expect unexplained(before + during + look_up_all("after")) is none
+  })
+}
+
+// This runs many times, each with a different fault inside `simulate`: a crash, a power loss, a
+// full disk or a failed sync, at each write and sync in turn.
+test "whatever fails, what any client was told stays true" {
+  with_server(() => {
+    before = add_five()
+    during = simulate(() => run_clients("client", [
+      [:merge(7, 10), :add(12, 1990)],
+      [:merge(10, 9), :merge(12, 8)],
+      [:look_up(7), :look_up(10), :look_up(8)],
+    ]))
+
+    after = look_up_all("after")
+    last_write = run_in_turn("last", [:merge(11, 8)])
+    power_loss()
+    start([])
+    expect unexplained(before + during + after + last_write + look_up_all("restarted")) is none
+  })
+}
+
+test "whatever fails while a snapshot is saved or loaded, no merge is lost" {
+  with_server(() => {
+    before = add_five() + run_in_turn("staff", [:merge(7, 10), :merge(8, 9), :merge(7, 9)])
+    simulate(() => {
+      send_sigterm()
+      start([])
+    })
+
+    expect unexplained(before + look_up_all("after")) is none
+  })
+}
+
+test "with a full disk, lookups go on and don't show a merge that wasn't saved" {
+  with_server(() => {
+    import_profiles()
+    since = checkpoint()
+    set_disk_fault(:full)
+    expect send("staff", "MERGE E-2 R-7") == "ERR unavailable"
+    expect send("door", "LOOKUP E-2") == "OK E-2 2015-10-03 Ann Lee"
+    expect merge_lines(since) == []
+
+    set_disk_fault(:ok)
+    wait(5s)
+    expect send("staff", "MERGE E-2 R-7") == "OK R-7"
+  })
+}
+
+test "a merge that has begun is answered and logged before a shutdown" {
+  with_server(() => {
+    import_profiles()
+    since = checkpoint()
+    set_disk_fault(:slow(1s))
+    (reply, _) = tasks.all(
+      () => send("staff", "MERGE E-2 R-7"),
+      () => {
+        wait(100ms)
+        send_sigterm()
+      },
+    )
+    expect reply == "OK R-7"
+    expect merge_lines(since).size == 1
+  })
+}
+
+test "a merge is logged even if its client leaves before the reply" {
+  with_server(() => {
+    import_profiles()
+    since = checkpoint()
+    set_disk_fault(:slow(1s))
+    expect write_bytes("staff", "MERGE E-2 R-7\n", 100ms).bytes() == ""
+    close("staff")
+    wait(5s)
+    expect merge_lines(since) == [`info: merged survivor="R-7" absorbed="E-2" absorbed_count=1`]
+  })
+}
+
+test "a merge that a shutdown can't wait for is logged as unconfirmed" {
+  with_server(() => {
+    import_profiles()
+    since = checkpoint()
+    set_disk_fault(:slow(8s))
+    expect write_bytes("staff", "MERGE E-2 R-7\n", 100ms).bytes() == ""
+    send_sigterm()
+    expect since.was_logged(`warn: unconfirmed merge a="E-2" b="R-7"`)
   })
 }
