@@ -3,22 +3,43 @@
 // graph.UnionFind doesn't suit the directory, since it can't list a set, and its `find` edits it,
 // which a query may not do. Here every member points straight at its root, so `find` is one read.
 // A union moves the smaller set, so no number is moved more than log2(size) times.
+must not panic
+
 pub type UnionFind {
   roots: List<Size> = [],
   sets: List<List<Size>> = [],  // A root's entry lists its set, and the other entries are empty.
 }
+  claim @roots.size == @sets.size
+  claim every n, root in @roots {
+    root < @roots.size and @roots[root] == root and @sets[root].has(n)
+  }
+  claim every root, set in @sets {
+    every member in set { member < @roots.size and @roots[member] == root }
+  }
 
 pub fn UnionFind.new() -> UnionFind { UnionFind {} }
 
 pub fn UnionFind.size(self) -> Size { @roots.size }
 
-pub fn UnionFind.find(self, n: Size) -> Size { @roots[n] }
+pub fn UnionFind.find(self, n: Size) -> Size {
+  require n < @size()
+
+  @roots[n]
+}
 
 // Returns all the numbers in n's set, in no particular order.
-pub fn UnionFind.members(self, n: Size) -> [Size] { @sets[@roots[n]] }
+pub fn UnionFind.members(self, n: Size) -> [Size] {
+  require n < @size()
+  claim every member in result { member < @size() and @find(member) == @find(n) }
+
+  @sets[@roots[n]]
+}
 
 // Adds the next number, in a set of its own.
 pub fn UnionFind.add(edit self) {
+  claim @size() == old @size() + 1 and @find(old @size()) == old @size()
+  claim every n in 0..old @size() { @find(n) == (old self).find(n) }
+
   n = @roots.size
   @roots.push(n)
   @sets.push([n])
@@ -26,12 +47,28 @@ pub fn UnionFind.add(edit self) {
 
 // Joins the sets of a and b, and returns the root of the result.
 pub fn UnionFind.union(edit self, a: Size, b: Size) -> Size {
+  require a < @size(), b < @size()
+  claim @size() == old @size()
+  claim result == old @find(a) or result == old @find(b)
+  claim every n in 0..@size() {
+    was = (old self).find(n)
+    @find(n) == if was == old @find(a) or was == old @find(b) { result } else { was }
+  }
+
   var kept = @roots[a], emptied = @roots[b]
   if kept == emptied { return kept }
   if @sets[kept].size < @sets[emptied].size { swap(edit kept, edit emptied) }
 
   moved = replace(edit @sets[emptied], [])
-  for member in moved { @roots[member] = kept }
+  for at, member in moved {
+    invariant @roots.size == old @roots.size
+    invariant every n, root in @roots {
+      root == if moved[..at].has(n) { kept } else { (old @roots)[n] }
+    }
+
+    @roots[member] = kept
+  }
+
   @sets[kept].extend(moved)
   kept
 }
