@@ -1,4 +1,6 @@
 // All the profiles, and which of them have been merged. Nothing here waits or uses a port.
+must only panic explicitly
+
 import bytes { Bytes }
 import server/state_machine
 import ./profile { choose_survivor, Id, Profile }
@@ -15,6 +17,34 @@ pub type Directory {
   groups: UnionFind = UnionFind.new(),
   survivors: List<Size> = [],  // A group's survivor is at its root. The other entries are stale.
 }
+  claim @groups.size() == @profiles.size and @survivors.size == @profiles.size
+  claim every id, position in @positions {
+    position < @profiles.size and @profiles[position].id == id
+  }
+  claim every position, profile in @profiles { @positions.get(profile.id) == position }
+
+  // Each group's survivor is one of its members, and would survive a merge with any other.
+  claim every position, profile in @profiles {
+    root = @groups.find(position)
+    survivor = @survivors[root]
+    survivor < @profiles.size
+      and @groups.find(survivor) == root
+      and choose_survivor(@profiles[survivor], profile) == @profiles[survivor]
+  }
+
+  // No identifier is forgotten, and once two have the same survivor, they always do.
+  claim every method {
+    every a: Id, b: Id {
+      if (old self).are_merged(a, b) { @are_merged(a, b) }
+    }
+  }
+
+spec fn Directory.are_merged(self, a: Id, b: Id) -> Bool {
+  @look_up(a) is not none and @look_up(a) == @look_up(b)
+}
+
+// The profile that was added under this identifier.
+spec fn Directory.record(self, id: Id) -> Profile? { @profiles[try @positions.get(id)] }
 
 pub type Refusal = id_taken | unknown_id
 
@@ -29,13 +59,44 @@ pub fn Directory.new() -> Directory { Directory {} }
 
 // Returns the profile that survives in id's group, or none if id was never added.
 pub fn Directory.look_up(self, id: Id) -> Profile? {
+  claim (result is none) == (@record(id) is none)
+
   @profiles[@survivor_of(try @positions.get(id))]
 }
 
-fn Directory.survivor_of(self, position: Size) -> Size { @survivors[@groups.find(position)] }
+pub proof fn survivor_finds_itself(directory: Directory, id: Id) {
+  claim if directory.look_up(id) is some(survivor) {
+    directory.look_up(survivor.id) == survivor and directory.record(survivor.id) == survivor
+  }
+}
+
+// This says who survives from the groups alone, so the order of the merges can't matter.
+pub proof fn earliest_record_survives(directory: Directory, id: Id) {
+  claim if directory.look_up(id) is some(survivor) and directory.record(id) is some(own) {
+    survivor.recorded <= own.recorded and choose_survivor(survivor, own) == survivor
+  }
+}
+
+fn Directory.survivor_of(self, position: Size) -> Size {
+  require position < @profiles.size
+
+  @survivors[@groups.find(position)]
+}
 
 // Adding the very same profile again changes nothing, so that an import can be repeated.
 pub fn Directory.add(edit self, profile: Profile) {
+  claim if (old self).record(profile.id) is some(earlier) {
+    identical(self, old self) and succeeds == (earlier == profile)
+  } else {
+    succeeds and @record(profile.id) == profile and @look_up(profile.id) == profile
+  }
+
+  claim every id: Id {
+    if id != profile.id {
+      @record(id) == (old self).record(id) and @look_up(id) == (old self).look_up(id)
+    }
+  }
+
   if @positions.get(profile.id) is some(position) {
     if @profiles[position] != profile { fail Refusal.id_taken }
     return
@@ -49,6 +110,19 @@ pub fn Directory.add(edit self, profile: Profile) {
 
 // Joins the groups of a and b.
 pub fn Directory.merge(edit self, a: Id, b: Id) -> Merge {
+  claim succeeds == ((old self).look_up(a) is not none and (old self).look_up(b) is not none)
+  claim if fails or a == b or (old self).are_merged(a, b) { identical(self, old self) }
+  claim every id: Id { @record(id) == (old self).record(id) }
+  claim if succeeds { @look_up(a)?.id == result.survivor }
+
+  // Everyone in the two groups gets the chosen survivor, and nobody else is affected.
+  claim if (old self).look_up(a) is some(x) and (old self).look_up(b) is some(y) {
+    every id: Id {
+      was = (old self).look_up(id)
+      @look_up(id) == if was == x or was == y { some(choose_survivor(x, y)) } else { was }
+    }
+  }
+
   first = @survivor_of(@positions.get(a) else fail Refusal.unknown_id)
   second = @survivor_of(@positions.get(b) else fail Refusal.unknown_id)
   survivor = choose_survivor(@profiles[first], @profiles[second]).id
@@ -65,6 +139,8 @@ pub fn Directory.merge(edit self, a: Id, b: Id) -> Merge {
 
 // Returns up to `max_listed` identifiers of a survivor's group, beginning with its own.
 fn Directory.list_group(self, survivor: Size) -> List<Id> {
+  require survivor < @profiles.size
+
   var ids: List<Id> = [@profiles[survivor].id]
   for member in @groups.members(survivor) {
     if ids.size == max_listed { break }
