@@ -1,3 +1,61 @@
 # Alumni profile merge service
 
-A TCP server that merges duplicate alumni profiles, and finds the surviving profile by any identifier that a person has ever held.
+A TCP server that merges duplicate alumni profiles, and finds the surviving profile by any identifier that a person has ever held. The earliest record survives, and the lowest identifier breaks a tie.
+
+    stet build
+    tmp/main --listen 127.0.0.1:7400 --data data
+
+There's no sign-in, so listen only where every caller is trusted. In another bash shell:
+
+    exec 3<>/dev/tcp/127.0.0.1/7400
+    printf '%s\n' 'ADD E-2 2015-10-03 Ann Lee' 'ADD R-7 1998-06-12 Ann Marie Lee' 'MERGE E-2 R-7' 'LOOKUP E-2' >&3
+    head -n 4 <&3
+
+That prints:
+
+    OK
+    OK
+    OK R-7
+    OK R-7 1998-06-12 Ann Marie Lee
+
+The server logs the merge to standard error:
+
+    info: merged survivor="R-7" absorbed="E-2" absorbed_count=1
+
+SIGTERM or Ctrl-C stops it. After a crash, start the same build again and stop it cleanly before you upgrade. A million profiles take about 310 MB of memory, 7 s to import and just over a second to load.
+
+## The protocol
+Each request is a line of up to 1,024 bytes, and gets one line in reply, in order. You can send many without waiting, as long as you read the replies meanwhile. A change is on disk before it's confirmed, and every request is safe to send again.
+
+| Request | Reply |
+|-|-|
+| `ADD id yyyy-mm-dd name` | `OK`. The date is that of the source record. |
+| `MERGE id id` | `OK id`, the survivor of the two groups. |
+| `LOOKUP id` | `OK id yyyy-mm-dd name`, the surviving profile. |
+
+An identifier is 1 to 64 printable ASCII characters with no spaces, and case matters. A name is the rest of the line, 1 to 512 bytes of UTF-8 with no control characters.
+
+| Error | Meaning |
+|-|-|
+| `ERR unknown_id` | An identifier was never added. |
+| `ERR id_taken` | The identifier was added before with another date or name. |
+| `ERR bad_arguments`, `ERR bad_id`, `ERR bad_date`, `ERR bad_name` | The request is malformed. |
+| `ERR bad_command`, `ERR too_long` | The line isn't a request. The server closes the connection. |
+| `ERR unavailable` | Nothing was done, as when the disk or memory is full. Try later. |
+| `ERR unconfirmed` | The change may or may not have been saved, as when there's no reply. Send it again. |
+
+## What's proved
+These are about the profiles in memory (src/profile.stet, src/union_find.stet and src/directory.stet).
+- Every identifier that was added looks up one surviving profile, and the survivor's own identifier looks up itself.
+- Of two profiles with different identifiers, the earlier survives, or the one with the lower identifier if they tie, in either argument order. A group's survivor would win against each of its members.
+- No addition or merge separates two identifiers that have the same survivor, or changes a profile that was added.
+- A merge succeeds exactly when both identifiers are known. It gives both groups the chosen survivor, reports that one, and affects nobody else.
+- A merge that's refused, a merge of a profile with itself, and a merge within one group all change nothing.
+
+## What's only tested
+- Reading requests, passing them to that code, writing replies, and the log, including which identifiers it lists.
+- That concurrent clients get answers that some sequential order explains, compared with a plain model.
+- That what clients were told survives crashes, power failures, disk faults and snapshots.
+- The built server with 200,000 profiles and eight clients.
+
+A snapshot that repeats an identifier with other details, or merges an unknown one, is caught at run time and stops the server as it loads.
