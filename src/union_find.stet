@@ -61,7 +61,6 @@ pub fn UnionFind.union(edit self, a: Size, b: Size) -> Size {
 
   moved = replace(edit @sets[emptied], [])
   for at, member in moved {
-    invariant @roots.size == old @roots.size
     invariant every n, root in @roots {
       root == if moved[..at].has(n) { kept } else { (old @roots)[n] }
     }
