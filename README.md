@@ -42,7 +42,7 @@ An identifier is 1 to 64 printable ASCII characters with no spaces, and case mat
 | `ERR bad_arguments`, `ERR bad_id`, `ERR bad_date`, `ERR bad_name` | The request is malformed. |
 | `ERR bad_command`, `ERR too_long` | The line isn't a request. The server closes the connection. |
 | `ERR unavailable` | Nothing was done, as when the disk or memory is full. Try later. |
-| `ERR unconfirmed` | The change may or may not have been saved, as when there's no reply. Send it again. |
+| `ERR unconfirmed` | The change may or may not have been saved. Send it again, and do the same if you get no reply. |
 
 ## What's proved
 These are about the profiles in memory (src/profile.stet, src/union_find.stet and src/directory.stet).
