@@ -16,6 +16,7 @@ pub type UnionFind {
   claim every root, set in @sets {
     every member in set { member < @roots.size and @roots[member] == root }
   }
+  claim every set in @sets { set.all_distinct(member => member) }
 
 pub fn UnionFind.new() -> UnionFind { UnionFind {} }
 
@@ -27,10 +28,15 @@ pub fn UnionFind.find(self, n: Size) -> Size {
   @roots[n]
 }
 
-// Returns all the numbers in n's set, in no particular order.
+// Returns each number in n's set once, in no particular order.
 pub fn UnionFind.members(self, n: Size) -> [Size] {
   require n < @size()
   claim every member in result { member < @size() and @find(member) == @find(n) }
+  claim every other in 0..@size() {
+    if @find(other) == @find(n) { result.has(other) }
+  }
+
+  claim result.all_distinct(member => member)
 
   @sets[@roots[n]]
 }
