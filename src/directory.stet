@@ -1,6 +1,8 @@
 // All the profiles, and which of them have been merged. Nothing here waits or uses a port.
 must only panic explicitly
 
+part proofs/counting
+
 import bytes { Bytes }
 import server/state_machine
 import ./profile { choose_survivor, Id, Profile }
@@ -53,6 +55,23 @@ pub data Merge {
   survivor: Id,
   absorbed: List<Id>,  // At most `max_listed` of them, beginning with their former survivor.
   absorbed_count: Size,
+}
+
+// Whether this is a true account of the identifiers that got a new survivor between `before` and
+// `after`. The 15 is the one in NOTES.md, so that a slip in `max_listed` can't change both.
+spec fn Merge.accounts_for(self, before: Directory, after: Directory) -> Bool {
+  @absorbed_count == before.profiles.count(each => is_absorbed(each.id, before, after))
+    and @absorbed.size == min(@absorbed_count, 15)
+    and @absorbed.all_distinct(id => id)
+    and every id in @absorbed {
+      is_absorbed(id, before, after)
+        and before.look_up(id)?.id == @absorbed[0]
+        and after.look_up(id)?.id == @survivor
+    }
+}
+
+spec fn is_absorbed(id: Id, before: Directory, after: Directory) -> Bool {
+  after.look_up(id) != before.look_up(id)
 }
 
 pub fn Directory.new() -> Directory { Directory {} }
@@ -114,6 +133,7 @@ pub fn Directory.merge(edit self, a: Id, b: Id) -> Merge {
   claim if fails or a == b or (old self).are_merged(a, b) { identical(self, old self) }
   claim every id: Id { @record(id) == (old self).record(id) }
   claim if succeeds { @look_up(a)?.id == result.survivor }
+  claim if succeeds { result.accounts_for(old self, self) }
 
   // Everyone in the two groups gets the chosen survivor, and nobody else is affected.
   claim if (old self).look_up(a) is some(x) and (old self).look_up(b) is some(y) {
@@ -134,15 +154,32 @@ pub fn Directory.merge(edit self, a: Id, b: Id) -> Merge {
 
   root = @groups.union(winner, loser)
   @survivors[root] = winner
+
+  spec before = old self
+  proof count_by_positions(
+    before.profiles,
+    before.groups.members(loser),
+    each => is_absorbed(each.id, before, self),
+  )
   Merge { survivor, absorbed, absorbed_count }
 }
 
 // Returns up to `max_listed` identifiers of a survivor's group, beginning with its own.
 fn Directory.list_group(self, survivor: Size) -> List<Id> {
   require survivor < @profiles.size
+  claim result.size == min(@groups.members(survivor).size, max_listed)
+  claim result[0] == @profiles[survivor].id and result.all_distinct(id => id)
+  claim every id in result { @look_up(id) == @look_up(@profiles[survivor].id) }
 
   var ids: List<Id> = [@profiles[survivor].id]
-  for member in @groups.members(survivor) {
+  members = @groups.members(survivor)
+  for at, member in members {
+    invariant ids.size == at + Int(not members[..at].has(survivor)) and 1 <= ids.size <= max_listed
+    invariant ids[0] == @profiles[survivor].id and ids.all_distinct(id => id)
+    invariant every id in ids {
+      @positions.get(id) is some(position) and (position == survivor or members[..at].has(position))
+    }
+
     if ids.size == max_listed { break }
     if member != survivor { ids.push(@profiles[member].id) }
   }
