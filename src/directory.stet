@@ -41,12 +41,12 @@ pub type Directory {
     }
   }
 
-spec fn Directory.are_merged(self, a: Id, b: Id) -> Bool {
+pub spec fn Directory.are_merged(self, a: Id, b: Id) -> Bool {
   @look_up(a) is not none and @look_up(a) == @look_up(b)
 }
 
 // The profile that was added under this identifier.
-spec fn Directory.record(self, id: Id) -> Profile? { @profiles[try @positions.get(id)] }
+pub spec fn Directory.record(self, id: Id) -> Profile? { @profiles[try @positions.get(id)] }
 
 pub type Refusal = id_taken | unknown_id
 
@@ -59,7 +59,7 @@ pub data Merge {
 
 // Whether this is a true account of the identifiers that got a new survivor between `before` and
 // `after`. The 15 is the one in NOTES.md, so that a slip in `max_listed` can't change both.
-spec fn Merge.accounts_for(self, before: Directory, after: Directory) -> Bool {
+pub spec fn Merge.accounts_for(self, before: Directory, after: Directory) -> Bool {
   @absorbed_count == before.profiles.count(each => is_absorbed(each.id, before, after))
     and @absorbed.size == min(@absorbed_count, 15)
     and @absorbed.all_distinct(id => id)

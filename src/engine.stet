@@ -4,7 +4,7 @@ import bytes { Bytes }
 import error
 import server/state_machine
 import ./directory { Directory, Merge, Refusal }
-import ./profile { Id, Profile }
+import ./profile { choose_survivor, Id, Profile }
 
 pub type Command = add(Profile) | merge(Id, Id)
 pub type Answer = added | merged(Merge)
@@ -25,12 +25,70 @@ pub fn run(folder: Path, serve: concurrent fn() fails error.Error) {
   )
 }
 
+// Every change that a client asks for comes through here, and so does each one that a restart
+// replays. A panic here would end the server, and then end it again at each start.
 fn execute(edit directory: Directory, command: Command) -> Answer {
+  spec before = old directory
+  claim never panics
+
+  // These hold for any command, including one that's added later.
+  claim if fails { identical(directory, before) }
+  claim every id: Id {
+    before.record(id) is none or directory.record(id) == before.record(id)
+  }
+
+  claim every a: Id, b: Id {
+    if before.are_merged(a, b) { directory.are_merged(a, b) }
+  }
+
+  claim if command is :add(profile) {
+    match before.record(profile.id) {
+      none => succeeds and result is :added and is_addition(profile, before, directory)
+      some(earlier) if earlier == profile => {
+        succeeds and result is :added and identical(directory, before)
+      }
+      some(_) => fails :id_taken
+    }
+  }
+
+  claim if command is :merge(a, b) {
+    if before.look_up(a) is some(x) and before.look_up(b) is some(y) {
+      succeeds
+        and is_merge(x, y, before, directory)
+        and (x != y or identical(directory, before))
+        and result is :merged(merge)
+        and merge.survivor == choose_survivor(x, y).id
+        and merge.accounts_for(before, directory)
+    } else {
+      fails :unknown_id
+    }
+  }
+
   match command {
     :add(profile) => {
       directory.add(profile)
       :added
     }
     :merge(a, b) => :merged(directory.merge(a, b))
+  }
+}
+
+// The profile is now a group of its own, and nobody else is affected.
+spec fn is_addition(profile: Profile, before: Directory, after: Directory) -> Bool {
+  every id: Id {
+    if id == profile.id {
+      after.record(id) == profile and after.look_up(id) == profile
+    } else {
+      after.record(id) == before.record(id) and after.look_up(id) == before.look_up(id)
+    }
+  }
+}
+
+// Everyone whose survivor was x or y now has the one that's chosen, and nobody else is affected.
+spec fn is_merge(x: Profile, y: Profile, before: Directory, after: Directory) -> Bool {
+  every id: Id {
+    was = before.look_up(id)
+    after.record(id) == before.record(id)
+      and after.look_up(id) == if was == x or was == y { some(choose_survivor(x, y)) } else { was }
   }
 }
