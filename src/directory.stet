@@ -1,7 +1,7 @@
 // All the profiles, and which of them have been merged. Nothing here waits or uses a port.
 must only panic explicitly
 
-part proofs/counting
+part proofs/counting, proofs/snapshots
 
 import bytes { Bytes }
 import server/state_machine

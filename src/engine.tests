@@ -15,12 +15,6 @@ fn reply_to(edit directory: Directory, step: Step) -> Text {
   }
 }
 
-fn through_snapshot(directory: Directory) -> Directory {
-  var restored = Directory.new()
-  directory.each_row(row => restored.restore(row))
-  restored
-}
-
 type Event = step(Step) | restart
 
 // The first four profiles are added beforehand, so that most merges have something to join.
@@ -30,7 +24,7 @@ test "every reply agrees with the model, across snapshots" (years: [Year; 4], ev
   for event in imports + events {
     match event {
       :step(step) => expect reply_to(edit directory, step) == model.reply_to(step)
-      :restart => directory = through_snapshot(directory)
+      :restart => directory = directory.through_snapshot()
     }
 
     for id in 7..=12 {

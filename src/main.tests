@@ -1,9 +1,10 @@
 // These tests run the real main on a simulated network, disk and clock.
 import concurrency_check { Call, Timing }
+import random
 import tasks
 import server/scenarios {
-  checkpoint, close, power_loss, send_sigterm, set_disk_fault, start, wait, write_bytes,
-  write_bytes_until,
+  checkpoint, close, power_loss, send_sigterm, set_disk_fault, start, start_build, wait,
+  write_bytes, write_bytes_until,
 }
 import ./model { Model, Step }
 
@@ -97,6 +98,43 @@ test "merges come back from the log after a power failure, and from a snapshot a
     expect send("third", "LOOKUP E-2") == "OK D-9 2004-01-20 Dr Ann Lee"
     expect send("third", "MERGE R-7 E-2") == "OK R-7"
     expect send("third", "LOOKUP D-9") == "OK R-7 1998-06-12 Ann Marie Lee"
+  })
+}
+
+// Sends the requests together, and returns their replies.
+fn send_all(connection: Str, requests: [Text]) -> List<Text> {
+  lines = requests.map(request => "{request}\n").join("")
+  reply = write_bytes_until(connection, lines, 10s, so_far => {
+    so_far.bytes().count(byte => byte == '\n') == requests.size
+  })
+
+  replies = reply.bytes().utf8_lossy().lines().map(line => copy line)
+  expect replies.size == requests.size
+  replies
+}
+
+// The proof of snapshots stops short of their bytes and the disk, which this goes through.
+test "300 profiles keep their records and survivors across a snapshot" (seed: u64) {
+  var rng = random.new(seed)
+  dates = ["0000-01-01", "1969-12-31", "1970-01-01", "2000-02-29", "9999-12-31"]
+  ids = List.filled_by(300, i => i.zero_pad(1 + rng.below(64)))
+  adds = ids.map(id => "ADD {id} {dates[rng.below(dates.size)]} Zoë{"李".repeat(rng.below(8))}")
+  merges = List.filled_by(rng.below(400), _ => "MERGE {ids[rng.below(300)]} {ids[rng.below(300)]}")
+  lookups = ids.map(id => "LOOKUP {id}")
+
+  with_server(() => {
+    expect send_all("import", adds).all(reply => reply == "OK")
+    expect send_all("staff", merges).all(reply => reply.starts_with("OK "))
+    before = send_all("before", lookups)
+    expect before.all(reply => reply.starts_with("OK "))
+
+    // Another build won't replay this one's commands, so it can only have read the snapshot.
+    send_sigterm()
+    start_build(1, [])
+    expect send_all("after", lookups) == before
+
+    // No lookup shows an absorbed profile's record, but only the same one can be added again.
+    expect send_all("after", adds).all(reply => reply == "OK")
   })
 }
 
