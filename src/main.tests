@@ -6,7 +6,7 @@ import server/scenarios {
   checkpoint, close, power_loss, send_sigterm, set_disk_fault, start, start_build, wait,
   write_bytes, write_bytes_until,
 }
-import ./model { Model, Step }
+import ./model { Model, Step, Year }
 
 with scenarios
 
@@ -159,6 +159,83 @@ test "each merge is logged once, with the survivor and the identifiers that it a
   })
 }
 
+// Returns a field of a merge's log line.
+fn field(line: Str, name: Str) -> Text {
+  rest = line.cut_text(" {name}=").1 else panic("the line has no such field")
+  if rest.strip_prefix("\"") is some(quoted) { quoted.cut('"').0 } else { rest }
+}
+
+fn absorbed_ids(line: Str) -> List<Text> { field(line, "absorbed").words().map(id => copy id) }
+
+// Sorts the absorbed identifiers after the first, as the model does.
+fn in_model_order(line: Str) -> Text {
+  var ids = absorbed_ids(line)
+  if ids.is_empty() { return line }
+  ids[1..].sort()
+  line.replace("absorbed=\"{field(line, "absorbed")}\"", "absorbed=\"{ids.join(" ")}\"")
+}
+
+type Restart = power_loss | clean_stop
+type Round { steps: [Step; 8], then: Restart? }
+
+// A round's requests are sent together, so each log line also has to go with the right request.
+test "the log and the replies agree with the model" (years: [Year; 5], rounds: [Round; 3]) {
+  with_server(() => {
+    var model = Model.new(), expected_log = List<Text>()
+    for i, year in years {
+      expect send("import", Step.add(7 + i, year).line()) == model.reply_to(:add(7 + i, year))
+    }
+
+    since = checkpoint()
+    for number, round in rounds {
+      for i, reply in send_all("staff-{number}", round.steps.map(step => step.line())) {
+        if model.log_line(round.steps[i]) is some(line) { expected_log.push(line) }
+        expect reply == model.reply_to(round.steps[i])
+      }
+
+      if round.then is some(restart) {
+        if restart is :power_loss { power_loss() } else { send_sigterm() }
+        start([])
+      }
+
+      expect merge_lines(since).map(line => in_model_order(line)) == expected_log
+    }
+  })
+}
+
+// The dates all tie, so the lowest number survives. Each of four clients joins the higher numbers
+// first, so that groups of over 15 are absorbed. Lines needn't be in the order of their merges.
+test "the log alone can rebuild what concurrent clients merged" (seed: u64) {
+  var rng = random.new(seed)
+  merges = List.filled_by(60, i => "MERGE {59 - i} {60 - i + rng.below(i + 1)}")
+
+  with_server(() => {
+    _ = send_all("import", List.filled_by(61, n => "ADD {n} 1998-06-12 Ann"))
+    since = checkpoint()
+    _ = tasks.map_index(4, client => {
+      List.filled_by(15, i => send("staff-{client}", merges[4 * i + client]))
+    })
+
+    // A survivor has taken in everyone that it ever will before it's absorbed itself.
+    lines = merge_lines(since)
+    expect lines.size == 60
+    var groups = List.filled_by(61, n => List.filled(1, "{n}"))
+    for n in reverse 1..=60 {
+      line = lines.first_where(each => absorbed_ids(each).first() == "{n}") else panic("no line")
+      listed = absorbed_ids(line)
+      expect field(line, "absorbed_count") == "{groups[n].size}"
+      expect listed.size == min(groups[n].size, 15) and Set.of(listed).size == listed.size
+      expect listed.all(id => groups[n].has(id))
+
+      survivor = field(line, "survivor").to_int() else panic("not a number")
+      groups[survivor].append(replace(edit groups[n], []))
+    }
+
+    expect groups[0].size == 61
+    expect lines.any(line => absorbed_ids(line).size == 15)
+  })
+}
+
 test "when a large group is absorbed, the log lists 15 identifiers in full and counts them all" {
   with_server(() => {
     ids = List.filled_by(17, i => i.zero_pad(64))
@@ -170,6 +247,21 @@ test "when a large group is absorbed, the log lists 15 identifiers in full and c
     listed = ids[1..16].join(" ")
     expect merge_lines(since)
       == ["info: merged survivor=\"{ids[0]}\" absorbed=\"{listed}\" absorbed_count=16"]
+  })
+}
+
+test "the longest identifiers are all listed even if the log has to escape every character" {
+  with_server(() => {
+    ids = List.filled_by(16, i => "{`"`.repeat(i)}{`\`.repeat(64 - i)}")
+    for id in ids { expect send("import", "ADD {id} 1998-06-12 Ann") == "OK" }
+    for id in ids[1..15] { expect send("staff", "MERGE {ids[0]} {id}") == "OK {id}" }
+
+    since = checkpoint()
+    expect send("staff", "MERGE {ids[0]} {ids[15]}") == "OK {ids[15]}"
+    escaped = ids.map(id => id.replace(`\`, `\x5c`).replace(`"`, `\x22`))
+    [line] = merge_lines(since) else panic("there should be one line")
+    expect field(line, "survivor") == escaped[15]
+    expect absorbed_ids(line).sorted() == escaped[..15].sorted()
   })
 }
 

@@ -50,3 +50,18 @@ pub fn Model.reply_to(edit self, step: Step) -> Text {
     }
   }
 }
+
+// The line that the step would add to the log, if it were taken now. The absorbed identifiers after
+// the first may come in any order, so they're sorted as text.
+pub fn Model.log_line(self, step: Step) -> Text? {
+  :merge(a, b) = step else return none
+  groups = [try @group_of(a), try @group_of(b)].sorted()
+  survivor = groups[0][0].1
+  if groups[0] == groups[1] {
+    return "info: already merged survivor=\"{survivor}\" absorbed=\"\" absorbed_count=0"
+  }
+
+  ids = groups[1].map(record => "{record.1}")
+  listed = (ids[..1] + ids[1..].sorted()).join(" ")
+  "info: merged survivor=\"{survivor}\" absorbed=\"{listed}\" absorbed_count={ids.size}"
+}
