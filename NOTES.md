@@ -15,7 +15,7 @@
 
 ## Other rules
 - A profile can't be edited or removed. A lookup gives the survivor's own name and date, and nothing from the absorbed profiles.
-- Commands are in capitals, and spaces or tabs separate the words. Lines end in LF or CR LF. A blank line is `ERR bad_command`, and a last line with no ending isn't run.
+- Commands are in capitals, and spaces or tabs separate the words. A stray CR or form feed does too, though not inside a name. Lines end in LF or CR LF. A blank line is `ERR bad_command`, and a last line with no ending isn't run.
 - Requests that are sent together aren't a transaction. One can fail while the later ones succeed.
 - A connection that's silent for 60 s is closed. If there's no room for another, it gets `ERR unavailable` and is closed.
 - When the disk or memory is nearly full, additions and merges get `ERR unavailable`, and lookups go on.

@@ -33,7 +33,7 @@ Each request is a line of up to 1,024 bytes, and gets one line in reply, in orde
 | `MERGE id id` | `OK id`, the survivor of the two groups. |
 | `LOOKUP id` | `OK id yyyy-mm-dd name`, the surviving profile. |
 
-An identifier is 1 to 64 printable ASCII characters with no spaces, and case matters. A name is the rest of the line, 1 to 512 bytes of UTF-8 with no control characters.
+An identifier is 1 to 64 printable ASCII characters with no spaces, and case matters. A name is the rest of the line, 1 to 512 bytes of UTF-8 with no control characters. Nor can it hold a line or paragraph separator, a mark that changes the direction of text, or the private code points U+10FE80 to U+10FEFF.
 
 | Error | Meaning |
 |-|-|

@@ -1,3 +1,5 @@
+import codec
+
 fn added_name(line: [u8]) -> Text? {
   :execute(:add(profile)) = parse(line) else return none
   profile.name
@@ -21,6 +23,74 @@ test "an identifier may have 64 bytes, and a name 512" {
   expect added_name("ADD {"7".repeat(64)} 1998-06-12 {"n".repeat(512)}") == "n".repeat(512)
   expect parse("LOOKUP {"7".repeat(65)}") fails :bad_id
   expect parse("ADD 7 1998-06-12 {"n".repeat(513)}") fails :bad_name
+}
+
+// Returns why the line is refused, or none if it's a request.
+fn refusal(line: [u8]) -> BadLine? {
+  _ = parse(line) catch reason { return reason }
+  none
+}
+
+const separators: [u8] = " \t\r\x0c"
+
+test "an identifier holds the bytes from 0x21 to 0x7e, in any place and any command" {
+  (start, end) =
+    each(("LOOKUP ", ""), ("MERGE ", " 7"), ("MERGE 7 ", ""), ("ADD ", " 1998-06-12 A"))
+  (left, right) = each(("", ""), ("a", ""), ("", "b"), ("a", "b"))
+  for n in 0..=255 {
+    byte = u8(n)
+    if byte == '\n' or separators.has(byte) { continue }
+    expected: BadLine? = if 0x21 <= byte <= 0x7e { none } else { :bad_id }
+    expect refusal(concat([start, left, [byte], right, end])) == expected
+  }
+}
+
+test "a separator ends an identifier, and is trimmed from a name" {
+  for byte in separators {
+    expect parse(concat([[byte], "MERGE", [byte], "a", [byte], "B", [byte]]))
+      == :execute(:merge("a", "B"))
+    expect added_name(concat(["ADD 7 1998-06-12 ", [byte], "Ann", [byte]])) == "Ann"
+  }
+}
+
+// The code points that README.md says a name can't hold.
+table is_barred(point: Int) -> Bool {
+  0..=0x1f or 0x7f..=0x9f => true
+  0x2028 or 0x2029        => true
+  0x61c or 0x200e or 0x200f or 0x202a..=0x202e or 0x2066..=0x2069 => true
+  0x10fe80..=0x10feff     => true
+  else                    => false
+}
+
+test "a name keeps every character of Unicode but the barred ones" {
+  for point in 0..=0x10ffff {
+    char = Char.of(u32(point)) else continue
+    name = "A{char}B"
+    if is_barred(point) {
+      expect parse("ADD 7 1998-06-12 {name}") fails :bad_name
+    } else {
+      expect added_name("ADD 7 1998-06-12 {name}") == name
+    }
+  }
+}
+
+test "a name's size is counted in bytes" {
+  expect added_name("ADD 7 1998-06-12 {"é".repeat(256)}") == "é".repeat(256)
+  expect parse("ADD 7 1998-06-12 {"é".repeat(256)}n") fails :bad_name
+}
+
+test "a name that isn't UTF-8 is refused" {
+  malformed = each(
+    "80",        // a continuation with no start
+    "e282",      // a character that's cut off
+    "c08a",      // a line feed in two bytes
+    "e0808a",    // and in three
+    "eda080",    // a surrogate
+    "f4908080",  // a code point past the last
+    "ff",
+  )
+  bytes = codec.from_hex(malformed) else panic("not hex")
+  expect parse(concat(["ADD 7 1998-06-12 A", bytes, each("", "B")])) fails :bad_name
 }
 
 test "no line makes the parser panic" (start: Bool, rest: List<u8>) {
