@@ -12,6 +12,15 @@ pub type Reply = state_machine.Reply<Answer, Refusal, Profile?>
 pub type BadLine = bad_command | bad_arguments | bad_id | bad_date | bad_name
 
 pub fn parse(line: [u8]) -> Request {
+  claim never panics
+  claim if succeeds { spells(line.words_n(4), result) }
+  claim if line.words_n(4) is ["LOOKUP", id] and is_id_word(id) { succeeds }
+  claim if line.words_n(4) is ["MERGE", a, b] and is_id_word(a) and is_id_word(b) { succeeds }
+  claim if line.words_n(4) is ["ADD", id, date, name] and name.trim().utf8() is some(text) {
+    succeeds
+      == (is_id_word(id) and time.parsed_date(date) is not none and Name.of(text) is not none)
+  }
+
   match line.words_n(4) {
     ["ADD", id, date, name] => :execute(:add(parse_profile(id, date, name)))
     ["MERGE", a, b] => :execute(:merge(parse_id(a), parse_id(b)))
@@ -19,6 +28,25 @@ pub fn parse(line: [u8]) -> Request {
     ["ADD" | "MERGE" | "LOOKUP", ..] => fail BadLine.bad_arguments
     else => fail BadLine.bad_command
   }
+}
+
+// Whether the request is the one that these words ask for.
+spec fn spells(words: [[u8]], request: Request) -> Bool {
+  match request {
+    :execute(:add(profile)) => {
+      words is ["ADD", id, date, name]
+        and id == profile.id.bytes
+        and date == time.date_text(profile.recorded)
+        and name.trim() == profile.name.bytes
+    }
+    :execute(:merge(a, b)) => words is ["MERGE", x, y] and x == a.bytes and y == b.bytes
+    :look_up(id) => words is ["LOOKUP", word] and word == id.bytes
+  }
+}
+
+// An identifier, as README.md describes it.
+spec fn is_id_word(word: [u8]) -> Bool {
+  1 <= word.size <= 64 and every byte in word { 0x21 <= byte <= 0x7e }
 }
 
 fn parse_profile(id: [u8], date: [u8], name: [u8]) -> Profile {
@@ -30,6 +58,8 @@ fn parse_profile(id: [u8], date: [u8], name: [u8]) -> Profile {
 }
 
 fn parse_id(word: [u8]) -> Id {
+  claim succeeds == is_id_word(word)
+
   text = word.utf8() else fail BadLine.bad_id
   Id.of(text) else fail BadLine.bad_id
 }
@@ -40,6 +70,19 @@ fn parse_name(words: [u8]) -> Name {
 }
 
 pub fn format_reply(reply: Reply) -> Text {
+  // A second line would be taken for the reply to the client's next request.
+  claim not result.has('\n')
+  claim if reply is :answered(:merged(merge)) { result == "OK " + merge.survivor }
+  claim if reply is :looked_up(some(found)) {
+    result.bytes == "OK " + found.id + " " + time.date_text(found.recorded) + " " + found.name
+  }
+
+  // A client stops trying once it's told "OK", and takes "unavailable" to mean that nothing
+  // changed.
+  claim result.starts_with("OK") == (reply is :answered(_) | :looked_up(some(_)))
+  claim if result == "ERR unavailable" { reply is :failed(failure) and failure.had_no_effect() }
+
+  proof if reply is :looked_up(some(found)) { name_is_one_line(found.name) }
   match reply {
     :answered(:added) => "OK"
     :answered(:merged(merge)) => "OK {merge.survivor}"
@@ -51,3 +94,15 @@ pub fn format_reply(reply: Reply) -> Text {
 }
 
 pub fn format_bad_line(reason: BadLine) -> Text { "ERR {reason.name}" }
+
+proof fn name_is_one_line(name: Name) {
+  claim not name.has('\n')
+
+  if name.bytes.find('\n') is some(at) {
+    utf8_chars_cut(name, at)
+    prove utf8_chars(name.bytes[at..])[0] == 10
+    prove utf8_chars(name).has(10)
+    prove every char in name.chars { char != '\n' }
+    prove every point in utf8_chars(name) { point != 10 }
+  }
+}
