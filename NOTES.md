@@ -18,6 +18,6 @@
 - Commands are in capitals, and spaces or tabs separate the words. A stray CR or form feed does too, though not inside a name. Lines end in LF or CR LF. A blank line is `ERR bad_command`, and a last line with no ending isn't run.
 - Requests that are sent together aren't a transaction. One can fail while the later ones succeed.
 - A connection that's silent for 60 s is closed. If there's no room for another, it gets `ERR unavailable` and is closed.
-- When the disk or memory is nearly full, additions and merges get `ERR unavailable`, and lookups go on.
+- When the disk or memory is nearly full, additions and merges get `ERR unavailable`, and lookups go on. Memory is nearly full at 70% of its limit, which is `STET_MEMORY`, or else all that the container or the machine has.
 - A merge's log line lists up to 15 absorbed identifiers, beginning with their former survivor, and counts them all. Each of the others came first in the line of an earlier merge. A merge that had nothing to do is logged as `already merged`.
 - A merge is logged once it's saved, so a crash just then can lose its line, though not the merge. One that's answered `ERR unconfirmed` is logged as `unconfirmed merge`, with the two identifiers that it named.

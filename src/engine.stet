@@ -19,11 +19,16 @@ pub fn run(folder: Path, serve: concurrent fn() fails error.Error) {
     Engine,
     folder,
     Directory.new,
+    config: state_machine.Config<Command> { may_grow: may_grow },
     execute: execute,
     look_up: Directory.look_up,
     serve: serve,
   )
 }
+
+// This has commands refused from 70% of the memory limit. The default of 78% leaves too little for
+// the connections that are looking people up.
+fn may_grow(_command: Command) -> Bool { true }
 
 // Every change that a client asks for comes through here, and so does each one that a restart
 // replays. A panic here would end the server, and then end it again at each start.

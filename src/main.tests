@@ -298,6 +298,15 @@ test "an import doesn't wait for the disk once for each profile" {
   })
 }
 
+test "a batch's replies aren't held back while the next batch waits for the disk" {
+  with_server(() => {
+    set_disk_fault(:slow(2s))
+    reply = write_bytes("import", "{"LOOKUP 1\n".repeat(256)}ADD 1 1998-06-12 Ann\n", 1s)
+    expect reply.bytes() == "ERR unknown_id\n".repeat(256)
+    expect write_bytes("import", "", 10s).bytes() == "OK\n"
+  })
+}
+
 test "a request is answered while the next one is still arriving" {
   with_server(() => {
     expect write_bytes("door", "LOOKUP 1\nLOOK", 1s).bytes() == "ERR unknown_id\n"

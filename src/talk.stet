@@ -1,6 +1,7 @@
 // Handles one connection: it reads requests, passes them to the engine, and replies in order.
 import logging
 import net
+import server/config
 import server/listener
 import server/state_machine
 import ./engine { Engine }
@@ -8,6 +9,9 @@ import ./protocol { BadLine, Reply, Request }
 
 const max_line_size = 1_024
 const max_batch_size = 256  // Other clients wait while the engine runs a batch.
+
+// When memory is nearly full, a connection that holds a whole batch's replies may be killed.
+const small_batch_size = 16
 
 pub const options: listener.Options = listener.Options {
   shutdown_timeout: 4s,
@@ -33,6 +37,8 @@ pub fn handle_connection(edit connection: listener.Connection) {
       // The client may be speaking another protocol, so its later lines mustn't run as commands.
       if reason is :bad_command { return }
     }
+
+    connection.flush()  // Replies would otherwise pile up in memory while later batches run.
   }
 }
 
@@ -46,8 +52,12 @@ fn read_batch(edit connection: listener.Connection) -> Batch {
 
     // A line that's too long is left for the next batch, so that this one is still answered.
     has_next_line = connection.buffered().first_items(max_line_size + 1).has('\n')
-    if not has_next_line or requests.size == max_batch_size { return Batch { requests } }
+    if not has_next_line or is_batch_full(requests.size) { return Batch { requests } }
   }
+}
+
+fn is_batch_full(size: Size) -> Bool {
+  size == max_batch_size or (size == small_batch_size and not config.has_memory_for_growth())
 }
 
 fn log_outcome(request: Request, reply: Reply) {

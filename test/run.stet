@@ -1,10 +1,10 @@
 // Checks the built server at size, over real sockets and on a real disk. Several clients import
 // profiles and merge them all at once, and the result has to survive a kill and then a clean stop.
-import conns { Conns }
 import exec
 import net
 import settings
 import time
+import ./harness { start_server, stop_cleanly }
 
 const clients = 8
 const profiles = 200_000
@@ -25,53 +25,14 @@ fn profile(n: Int) -> Text {
   "{id(n)} {date} {"Person {n}".pad_end(if n % 100 == 99 { 512 } else { 0 }, '.')}"
 }
 
-// Sends `request(n)` for each profile, dealt out among the clients, and returns the replies by n.
 fn exchange(port: net.Port, request: fn(Int) -> Text) -> List<Text> {
-  var all = Conns<Int>.new(conns.Limits {
-    max_unsent_bytes: 1 << 30,
-    max_connections: clients,
-    idle_timeout: 60s,
-    write_timeout: 60s,
-  })
-
-  for client in 0..clients {
-    if not all.add(client, net.connect("127.0.0.1", port)) { panic("couldn't add a client") }
-    var lines = Text()
-    for n in client..profiles by clients { lines.add("{request(n)}\n") }
-    if all.send(client, lines) is not :queued { panic("couldn't send") }
-    all.shutdown(client)
-  }
-
-  var received = List.filled(clients, List<u8>())
-  while not all.is_empty() {
-    all.wait()
-    while all.next() is some(event) {
-      if event is :data(client, bytes) { received[client].extend(bytes) }
-    }
-  }
-
-  replies = received.map(bytes => bytes.utf8_lossy().lines().map(line => copy line))
-  if replies.any(lines => lines.size != profiles / clients) { panic("wrong number of replies") }
-  List.filled_by(profiles, n => replies[n % clients][n / clients])
+  harness.exchange(port, clients, profiles, request)
 }
 
 fn check_lookups(port: net.Port) {
   for n, reply in exchange(port, n => "LOOKUP {id(n)}") {
     if reply != "OK {profile(survivor(n))}" { panic("looking up {n} gave {reply}") }
   }
-}
-
-fn start_server(port: net.Port) -> exec.Child {
-  program = Env.get("PROGRAM") else panic("PROGRAM isn't set")
-  command = exec.any_program(program, ["--listen", "127.0.0.1:{port}"])
-  :started(server) =
-    exec.start(command, exec.Start { output: :pipe }) else panic("the server didn't start")
-  if Exec.stream(server, :output)?.next() is none { panic("the server didn't listen") }
-  server
-}
-
-fn stop_cleanly(take server: exec.Child) {
-  if exec.stop(server, :term, 30s) is not :exited(0) { panic("the server didn't stop cleanly") }
 }
 
 fn main() {

@@ -1,0 +1,55 @@
+// What the scripts share: starting the built server, calling it and stopping it.
+import conns { Conns }
+import exec
+import net
+
+pub fn start_server(port: net.Port, options: exec.Start = exec.Start {}) -> exec.Child {
+  program = Env.get("PROGRAM") else panic("PROGRAM isn't set")
+  command = exec.any_program(program, ["--listen", "127.0.0.1:{port}"])
+  :started(server) = exec.start(command, exec.Start { ..options, output: :pipe })
+    else panic("the server didn't start")
+  if Exec.stream(server, :output)?.next() is none { panic("the server didn't listen") }
+  server
+}
+
+pub fn stop_cleanly(take server: exec.Child) {
+  if exec.stop(server, :term, 30s) is not :exited(0) { panic("the server didn't stop cleanly") }
+}
+
+// Sends `request(n)` for each n below `count`, dealt out among the clients, which all run at once.
+// Returns the replies by n.
+pub fn exchange(
+  port: net.Port,
+  clients: Size,
+  count: Size,
+  request: fn(Int) -> Text,
+) -> List<Text> {
+  require clients > 0 and count % clients == 0
+
+  var all = Conns<Int>.new(conns.Limits {
+    max_unsent_bytes: 1 << 30,
+    max_connections: clients,
+    idle_timeout: 60s,
+    write_timeout: 60s,
+  })
+
+  for client in 0..clients {
+    if not all.add(client, net.connect("127.0.0.1", port)) { panic("couldn't add a client") }
+    var lines = Text()
+    for n in client..count by clients { lines.add("{request(n)}\n") }
+    if all.send(client, lines) is not :queued { panic("couldn't send") }
+    all.shutdown(client)
+  }
+
+  var received = List.filled(clients, List<u8>())
+  while not all.is_empty() {
+    all.wait()
+    while all.next() is some(event) {
+      if event is :data(client, bytes) { received[client].extend(bytes) }
+    }
+  }
+
+  replies = received.map(bytes => bytes.utf8_lossy().lines().map(line => copy line))
+  if replies.any(lines => lines.size != count / clients) { panic("wrong number of replies") }
+  List.filled_by(count, n => replies[n % clients][n / clients])
+}
