@@ -17,7 +17,8 @@
 - A profile can't be edited or removed. A lookup gives the survivor's own name and date, and nothing from the absorbed profiles.
 - Commands are in capitals, and spaces or tabs separate the words. A stray CR or form feed does too, though not inside a name. Lines end in LF or CR LF. A blank line is `ERR bad_command`, and a last line with no ending isn't run.
 - Requests that are sent together aren't a transaction. One can fail while the later ones succeed.
-- A connection that's silent for 60 s is closed. If there's no room for another, it gets `ERR unavailable` and is closed.
+- A connection that's silent for 60 s is closed. If there's no room for another, it gets `ERR unavailable` and is closed. But if one has been open for 5 s and never sent a request, that happens to it instead.
+- A connection whose first line looks like HTTP, even `MERGE / HTTP/1.1`, is closed with no reply, so that a web page can't send commands.
 - When the disk or memory is nearly full, additions and merges get `ERR unavailable`, and lookups go on. Memory is nearly full at 70% of its limit, which is `STET_MEMORY`, or else all that the container or the machine has.
 - A merge's log line lists up to 15 absorbed identifiers, beginning with their former survivor, and counts them all. Each of the others came first in the line of an earlier merge. A merge that had nothing to do is logged as `already merged`.
 - A merge is logged once it's saved, so a crash just then can lose its line, though not the merge. One that's answered `ERR unconfirmed` is logged as `unconfirmed merge`, with the two identifiers that it named.

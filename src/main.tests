@@ -331,6 +331,43 @@ test "a line that's cut off isn't run" {
   })
 }
 
+fn is_closed(connection: Str) -> Bool {
+  reply = write_bytes(connection, "", 100ms)
+  expect reply.bytes() == ""
+  reply.is_closed()
+}
+
+test "a connection that's silent for 60 s is closed, whatever it last sent" {
+  last_sent = each("", "LOOKUP R-7\n", "ADD R-7 1998-06-12 An")
+  with_server(() => {
+    _ = write_bytes("quiet", last_sent, 100ms)
+    wait(59s)
+    expect not is_closed("quiet")
+    wait(1s)
+    expect is_closed("quiet")
+    expect send("door", "LOOKUP R-7") == "ERR unknown_id"
+  })
+}
+
+test "each request gives a connection another 60 s" {
+  with_server(() => {
+    for _ in 0..3 {
+      expect send("door", "LOOKUP R-7") == "ERR unknown_id"
+      wait(59s)
+      expect not is_closed("door")
+    }
+  })
+}
+
+test "a web page can't have a browser send commands" {
+  with_server(() => {
+    first_line = each("POST / HTTP/1.1", "MERGE / HTTP/1.1")
+    reply = write_bytes("browser", "{first_line}\r\nADD R-7 1998-06-12 Ann\r\n", 1s)
+    expect reply.bytes() == "" and reply.is_closed()
+    expect send("door", "LOOKUP R-7") == "ERR unknown_id"
+  })
+}
+
 // ## Races and failures
 
 type History = List<Call<Step, Text>>

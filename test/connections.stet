@@ -1,0 +1,82 @@
+// Fills the built server with connections, by giving it few file descriptors. The next client has
+// to be turned away with nothing done, and those that use their place have to keep it.
+import exec
+import net
+import settings
+import tasks
+import ./harness { start_server, stop_cleanly }
+
+const max_files = 64
+
+// Returns the next line with its ending, or what came before the server closed the connection.
+fn receive(connection: net.Conn) -> Text {
+  var received = List<u8>()
+  while not received.ends_with("\n") {
+    match tasks.limit_waits(30s, () => Net.read(connection, edit received, 1_024)) {
+      :ok(_) => {}
+      :closed => break
+      else => panic("the connection was reset or stalled")
+    }
+  }
+
+  received.utf8_lossy()
+}
+
+fn ask(connection: net.Conn, request: Str) -> Text {
+  if Net.write(connection, "{request}\n") is not :sent { panic("couldn't send") }
+  receive(connection)
+}
+
+// Returns a new connection that has added profile n, or none if the server had no room for it.
+fn join(port: net.Port, n: Int) -> net.Conn? {
+  connection = net.connect("127.0.0.1", port)
+  reply = ask(connection, "ADD {n} 1998-06-12 Ann")
+  if reply == "OK\n" { return connection }
+  if reply != "ERR unavailable\n" { panic("a new client was told {reply}") }
+  if receive(connection) != "" { panic("a client that was turned away wasn't closed") }
+  none
+}
+
+// The server takes a moment to notice that a client has left, and gives a silent one 5 s.
+fn join_soon(port: net.Port, n: Int) -> net.Conn {
+  for _ in 0..200 {
+    if join(port, n) is some(connection) { return connection }
+    _ = tasks.sleep(100ms)
+  }
+
+  panic("no place was freed")
+}
+
+fn main() {
+  port = settings.port("PORT") else panic("PORT isn't set")
+  files = exec.ResourceLimit { resource: :files, soft: max_files, hard: max_files }
+  server = start_server(port, exec.Start { limits: [files] })
+
+  silent = net.connect("127.0.0.1", port)
+  var admitted = List<net.Conn>()
+  while join(port, admitted.size) is some(connection) {
+    admitted.push(connection)
+    if admitted.size == max_files { panic("no client was turned away") }
+  }
+
+  turned_away = admitted.size
+  if turned_away < max_files / 4 { panic("only {turned_away} clients were let in") }
+  for connection in admitted {
+    if ask(connection, "LOOKUP {turned_away}") != "ERR unknown_id\n" {
+      panic("a client lost its place, or the refused request was run")
+    }
+  }
+
+  // A client that has never sent a request gives way, and so does one that leaves.
+  admitted.push(join_soon(port, turned_away))
+  goodbye = receive(silent)
+  if goodbye != "ERR unavailable\n" or receive(silent) != "" {
+    panic("the silent client was told {goodbye}, or wasn't closed")
+  }
+
+  _ = admitted.pop()
+  _ = join_soon(port, turned_away)
+
+  admitted.clear()
+  stop_cleanly(server)
+}
