@@ -488,6 +488,25 @@ test "with a full disk, lookups go on and don't show a merge that wasn't saved" 
   })
 }
 
+test "what a full disk refused doesn't appear after a crash" {
+  with_server(() => {
+    import_profiles()
+    lookups: List<Text> = ["LOOKUP X", "LOOKUP E-2"]
+    unchanged: List<Text> = ["ERR unknown_id", "OK E-2 2015-10-03 Ann Lee"]
+    set_disk_fault(:full)
+    expect send_all("staff", ["ADD X 1998-06-12 Cy", "MERGE E-2 R-7"])
+      == ["ERR unavailable", "ERR unavailable"]
+    expect send_all("door", lookups) == unchanged
+
+    set_disk_fault(:ok)
+    wait(5s)
+    expect send("import", "ADD Y 1998-06-12 Di") == "OK"
+    power_loss()
+    start([])
+    expect send_all("later", lookups) == unchanged
+  })
+}
+
 test "a merge that has begun is answered and logged before a shutdown" {
   with_server(() => {
     import_profiles()

@@ -35,10 +35,15 @@ fn check_lookups(port: net.Port) {
   }
 }
 
+// This succeeds again only if each identifier has kept its own record, which a lookup may not show.
+fn import_profiles(port: net.Port) {
+  if exchange(port, n => "ADD {profile(n)}").any(reply => reply != "OK") { panic("an ADD failed") }
+}
+
 fn main() {
   port = settings.port("PORT") else panic("PORT isn't set")
   first = start_server(port)
-  if exchange(port, n => "ADD {profile(n)}").any(reply => reply != "OK") { panic("an ADD failed") }
+  import_profiles(port)
 
   // Each profile is merged with the next in its group, and the last one with itself.
   merges = exchange(port, n => "MERGE {id(n)} {id(min(n + 1, survivor(n)))}")
@@ -52,5 +57,6 @@ fn main() {
 
   after_stop = start_server(port)
   check_lookups(port)
+  import_profiles(port)
   stop_cleanly(after_stop)
 }
