@@ -21,14 +21,5 @@ proof fn count_up_to(
   claim profiles[..end].count(passes) == positions.count(at => at < end)
   decreases end
 
-  if end > 0 {
-    count_up_to(profiles, positions, passes, end - 1)
-    count_one_more(positions, end - 1)
-  }
-}
-
-proof fn count_one_more(positions: [Size], at: Int) {
-  require positions.all_distinct(each => each)
-  claim positions.count(each => each < at + 1)
-    == positions.count(each => each < at) + Int(positions.any(each => each == at))
+  if end > 0 { count_up_to(profiles, positions, passes, end - 1) }
 }
