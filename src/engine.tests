@@ -1,3 +1,7 @@
+import sim
+import tasks
+import time
+import ./directory { SnapshotRow }
 import ./model { Model, Number, Step, Year }
 import ./protocol
 
@@ -41,4 +45,19 @@ test "the order of the merges doesn't matter" (years: [Year; 6], pairs: List<(Nu
   for (a, b) in reverse pairs { _ = reply_to(edit backward, :merge(b, a)) }
 
   for id in 7..=12 { expect forward.look_up("{id}") == backward.look_up("{id}") }
+}
+
+test "a snapshot that contradicts itself stops the load" {
+  sim.allow_panics(1)
+  ann = Profile { id: "7", recorded: time.Date { year: 1998, month: 6, day: 12 }, name: "Ann" }
+  bad_row = each(
+    SnapshotRow.profile(Profile { ..ann, name: "Bo" }),
+    :absorbed("7", "8"),
+    :absorbed("8", "7"),
+  )
+  expect tasks.isolated(() => {
+    var restored = Directory.new()
+    restored.restore(:profile(ann))
+    restored.restore(bad_row)
+  }) fails tasks.StopReport { .. }
 }
