@@ -45,17 +45,38 @@ An identifier is 1 to 64 printable ASCII characters with no spaces, and case mat
 | `ERR unconfirmed` | The change may or may not have been saved. Send it again, and do the same if you get no reply. |
 
 ## What's proved
-These are about the profiles in memory (src/profile.stet, src/union_find.stet and src/directory.stet).
+**The profiles in memory** (src/profile.stet, src/union_find.stet and src/directory.stet)
 - Every identifier that was added looks up one surviving profile, and the survivor's own identifier looks up itself.
 - Of two profiles with different identifiers, the earlier survives, or the one with the lower identifier if they tie, in either argument order. A group's survivor would win against each of its members.
-- No addition or merge separates two identifiers that have the same survivor, or changes a profile that was added.
-- A merge succeeds exactly when both identifiers are known. It gives both groups the chosen survivor, reports that one, and affects nobody else.
-- A merge that's refused, a merge of a profile with itself, and a merge within one group all change nothing.
+
+**Each command,** in `execute`, the function that the engine runs (src/engine.stet)
+- No command panics, separates two identifiers that have the same survivor, or changes a profile that was added.
+- An addition succeeds unless its identifier has another record, which is `id_taken`. A new profile is a group of its own, and affects nobody else.
+- A merge succeeds unless an identifier is unknown, which is `unknown_id`. It gives both groups the chosen survivor, reports that one, and affects nobody else.
+- A refused command, a repeated addition, a merge of a profile with itself, and a merge within one group all change nothing.
+- A merge counts exactly the identifiers that got a new survivor. It lists them all, or 15 if there are more, each once and beginning with their former survivor.
+
+These proofs stop at one command and its answer. That the server passes each request to `execute` or to the lookup, and writes a merge's answer to the log, is only tested.
+
+**Snapshots** (src/proofs/snapshots.stet)
+- Restoring a snapshot's rows in order gives every identifier the record and the survivor that it had, adds no other, and doesn't panic.
+
+That stops at the rows. Turning them into bytes, and getting those to the disk and back, is only tested.
+
+**One line of the protocol** (src/protocol.stet)
+- No line makes the parser panic. A request that's accepted has the command, identifiers, date and name that its words spell.
+- A request with the right words is accepted if its identifiers, date and name are valid. An identifier is valid exactly as described above. Which names are valid is only tested.
+- The reply to a request is one line. It begins with `OK` exactly when the request succeeded, and then has the survivor or the profile that the engine gave. It's `ERR unavailable` only if the engine reported that nothing was done.
+
+Cutting the input into lines and words, and choosing the error for a malformed line, are only tested. All the proofs assume that memory doesn't run out.
 
 ## What's only tested
-- Reading requests, passing them to that code, writing replies, and the log, including which identifiers it lists.
-- That concurrent clients get answers that some sequential order explains, compared with a plain model.
+- Which characters are allowed: each byte in an identifier, each Unicode character in a name, and several kinds of invalid UTF-8.
+- That replies come in order, and that they and the log agree with a plain model across restarts. The log of four concurrent clients is enough to rebuild their groups.
+- That concurrent clients get answers that some sequential order explains, compared with the same model.
 - That what clients were told survives crashes, power failures, disk faults and snapshots.
-- The built server with 200,000 profiles and eight clients.
+- That a connection is closed after 60 s of silence, or if it begins as HTTP.
+- The built server with 200,000 profiles and eight clients (test/run.stet), with no room for another connection (test/connections.stet), and with 36 clients looking people up once its 40 MB of memory is nearly full (test/memory.stet).
 
-A snapshot that repeats an identifier with other details, or merges an unknown one, is caught at run time and stops the server as it loads.
+## What's checked at run time
+A snapshot that repeats an identifier with other details, or merges an unknown one, stops the server as it loads. The server is proved not to produce such rows itself.
