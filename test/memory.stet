@@ -39,9 +39,20 @@ fn check_lookups(port: net.Port, add_replies: [Text]) {
   }
 }
 
+// These profiles take about two thirds of the limit, so changes aren't refused yet.
+fn check_before_full(port: net.Port, options: exec.Start) {
+  server = start_server(port, options)
+  replies = exchange(port, 1, 37_000, n => "ADD {profile(n)}")
+  if replies.any(reply => reply != "OK") { panic("memory ran out too soon") }
+  check_lookups(port, replies)
+  stop_cleanly(server)
+}
+
 fn main() {
   port = settings.port("PORT") else panic("PORT isn't set")
   options = exec.Start { settings: [exec.EnvVar { name: "STET_MEMORY", value: "40M" }] }
+  check_before_full(port, options)
+
   server = start_server(port, options)
   replies = fill(port)
   if replies.first_items(30_000).any(reply => reply != "OK") { panic("memory ran out too soon") }
