@@ -3,9 +3,13 @@ import conns { Conns }
 import exec
 import net
 
-pub fn start_server(port: net.Port, options: exec.Start = exec.Start {}) -> exec.Child {
+pub fn start_server(
+  port: net.Port,
+  options: exec.Start = exec.Start {},
+  folder: Str = "data",
+) -> exec.Child {
   program = Env.get("PROGRAM") else panic("PROGRAM isn't set")
-  command = exec.any_program(program, ["--listen", "127.0.0.1:{port}"])
+  command = exec.any_program(program, ["--listen", "127.0.0.1:{port}", "--data", folder])
   :started(server) = exec.start(command, exec.Start { ..options, output: :pipe })
     else panic("the server didn't start")
   if Exec.stream(server, :output)?.next() is none { panic("the server didn't listen") }

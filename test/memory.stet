@@ -1,12 +1,14 @@
-// Fills the built server's memory, which a scene can't do. Changes then have to be refused, while
-// nearly as many clients as it will admit all go on looking people up.
+// Fills the built server's memory, which a scene can't do. However full it is, nearly as many
+// clients as it will admit have to get every reply, and in the end changes have to be refused.
+import error
 import exec
 import net
 import settings
+import tasks
 import ./harness { exchange, start_server, stop_cleanly }
 
-const clients = 36  // The listener admits one for each MB.
-const lookups = clients * 3_000
+const clients = 36     // The listener admits one for each MB.
+const lookups = 3_000  // for each client, whose socket can hold the requests but not the replies
 const chunk_size = 1_000
 const max_profiles = 100_000  // Their names alone would fill the limit.
 
@@ -15,11 +17,17 @@ fn profile(n: Int) -> Text { "{n} 1998-06-12 {"Person {n}".pad_end(400, '.')}" }
 
 // Adds profiles until even a lone merge is refused, and returns the additions' replies. The first
 // refusals come sooner than that, since an import's own buffers take memory while it runs.
-fn fill(port: net.Port) -> List<Text> {
+// `after_chunk` is given the replies so far.
+fn fill(port: net.Port, after_chunk: fn([Text]) fails error.Error) -> List<Text> {
   var replies = List<Text>()
   while replies.size < max_profiles {
     first = replies.size
     replies.append(exchange(port, 1, chunk_size, n => "ADD {profile(first + n)}"))
+    if replies.any(reply => reply is not "OK" | "ERR unavailable") {
+      panic("an ADD got a wrong reply")
+    }
+
+    after_chunk(replies)
     match exchange(port, 1, 1, _ => "MERGE 0 0")[0] {
       "OK 0" => {}
       "ERR unavailable" => if replies.has("ERR unavailable") { return replies }
@@ -32,10 +40,21 @@ fn fill(port: net.Port) -> List<Text> {
 
 // Only the profiles that were confirmed are there.
 fn check_lookups(port: net.Port, add_replies: [Text]) {
-  for i, reply in exchange(port, clients, lookups, i => "LOOKUP {i % add_replies.size}") {
+  for i, reply in exchange(port, clients, clients * lookups, i => "LOOKUP {i % add_replies.size}") {
     n = i % add_replies.size
     expected = if add_replies[n] == "OK" { "OK {profile(n)}" } else { "ERR unknown_id" }
-    if reply != expected { panic("looking up {n} gave {reply}") }
+    if reply != expected { panic("looking up {n} of {add_replies.size} gave {reply}") }
+  }
+}
+
+// Every client sends all three commands together. The changes may be refused, but not the lookups.
+fn check_mixture(port: net.Port) {
+  requests: List<Text> = ["ADD {profile(0)}", "MERGE 0 0", "LOOKUP 0"]
+  expected: List<Text> = ["OK", "OK 0", "OK {profile(0)}"]
+  for i, reply in exchange(port, clients, clients * 300, i => requests[i / clients % 3]) {
+    kind = i / clients % 3
+    is_refused_change = reply == "ERR unavailable" and not requests[kind].starts_with("LOOKUP")
+    if reply != expected[kind] and not is_refused_change { panic("{requests[kind]} gave {reply}") }
   }
 }
 
@@ -48,23 +67,63 @@ fn check_before_full(port: net.Port, options: exec.Start) {
   stop_cleanly(server)
 }
 
-fn main() {
-  port = settings.port("PORT") else panic("PORT isn't set")
-  options = exec.Start { settings: [exec.EnvVar { name: "STET_MEMORY", value: "40M" }] }
-  check_before_full(port, options)
+fn check_busy_clients(port: net.Port, options: exec.Start) {
+  server = start_server(port, options, "busy")
+  replies = fill(port, so_far => {
+    if so_far.size % (4 * chunk_size) == 0 {
+      check_lookups(port, so_far)
+      check_mixture(port)
+    }
+  })
 
-  server = start_server(port, options)
-  replies = fill(port)
   if replies.first_items(30_000).any(reply => reply != "OK") { panic("memory ran out too soon") }
-  if replies.any(reply => reply is not "OK" | "ERR unavailable") {
-    panic("an ADD got a wrong reply")
-  }
-
   check_lookups(port, replies)
   stop_cleanly(server)
 
   // What filled the memory has to load under the same limit.
-  restarted = start_server(port, options)
+  restarted = start_server(port, options, "busy")
   check_lookups(port, replies)
   stop_cleanly(restarted)
+}
+
+// Returns all that the server sends until it ends the connection, whether or not by a reset.
+fn read_to_end(connection: net.Conn) -> List<u8> {
+  var received = List<u8>()
+  while tasks.limit_waits(60s, () => Net.read(connection, edit received, 1 << 16)) is :ok(_) {}
+  received
+}
+
+// These clients ask while there's plenty of room, and only read the replies once it has all gone.
+fn check_slow_clients(port: net.Port, options: exec.Start) {
+  server = start_server(port, options, "slow")
+  var waiting = List<net.Conn>()
+  _ = fill(port, so_far => {
+    if so_far.size == 10 * chunk_size {
+      waiting = List.filled_by(clients, _ => net.connect("127.0.0.1", port))
+      for connection in waiting {
+        if Net.write(connection, "LOOKUP 0\n".repeat(lookups)) is not :sent {
+          panic("couldn't send")
+        }
+
+        Net.shutdown(connection)
+      }
+    }
+  })
+
+  if waiting.size != clients { panic("memory ran out too soon") }
+  for connection in waiting {
+    if read_to_end(connection) != "OK {profile(0)}\n".repeat(lookups).bytes {
+      panic("a slow client didn't get its replies")
+    }
+  }
+
+  stop_cleanly(server)
+}
+
+fn main() {
+  port = settings.port("PORT") else panic("PORT isn't set")
+  options = exec.Start { settings: [exec.EnvVar { name: "STET_MEMORY", value: "40M" }] }
+  check_slow_clients(port, options)
+  check_busy_clients(port, options)
+  check_before_full(port, options)
 }
