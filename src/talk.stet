@@ -10,7 +10,11 @@ import ./protocol { BadLine, Reply, Request }
 const max_line_size = 1_024
 const max_batch_size = 256  // Other clients wait while the engine runs a batch.
 
-// When memory is nearly full, a connection that holds a whole batch's replies may be killed.
+// A lookup's reply is large, and is held until the client reads it. Memory may fill up meanwhile,
+// and a connection that holds much is then killed. So this applies however much is free now.
+const max_batch_lookups = 32
+
+// When memory is nearly full, even a whole batch of changes is too much to hold.
 const small_batch_size = 16
 
 pub const options: listener.Options = listener.Options {
@@ -24,14 +28,10 @@ type Batch { requests: List<Request>, bad_line: BadLine? = none }
 pub fn handle_connection(edit connection: listener.Connection) {
   loop {
     connection.mark_idle()  // A shutdown doesn't wait for a connection that is between requests.
-    batch = read_batch(edit connection)
-    replies = state_machine.call_all(Engine, batch.requests)
+    Batch { requests, bad_line } = read_batch(edit connection)
+    connection.send(answer(requests))
 
-    // Log first, since sending fails if the client has gone.
-    for index, reply in replies { log_outcome(batch.requests[index], reply) }
-    connection.send(replies.map(reply => "{protocol.format_reply(reply)}\n").join(""))
-
-    if batch.bad_line is some(reason) {
+    if bad_line is some(reason) {
       connection.send("{protocol.format_bad_line(reason)}\n")
 
       // The client may be speaking another protocol, so its later lines mustn't run as commands.
@@ -42,22 +42,33 @@ pub fn handle_connection(edit connection: listener.Connection) {
   }
 }
 
+// Runs and logs the requests, and returns their replies' lines. It takes the requests, so that only
+// those lines are held while a slow client reads them.
+fn answer(take requests: List<Request>) -> Text {
+  replies = state_machine.call_all(Engine, requests)
+  for index, reply in replies { log_outcome(requests[index], reply) }
+  replies.map(reply => "{protocol.format_reply(reply)}\n").join("")
+}
+
 // Waits for one line, and then takes those that have already arrived.
 fn read_batch(edit connection: listener.Connection) -> Batch {
-  var requests = List<Request>()
+  var requests = List<Request>(), lookups = 0
   loop {
     line = connection.read_line(max_line_size)
     request = protocol.parse(line) catch reason { return Batch { requests, bad_line: reason } }
+    if request is :look_up(_) { lookups += 1 }
     requests.push(request)
 
     // A line that's too long is left for the next batch, so that this one is still answered.
     has_next_line = connection.buffered().first_items(max_line_size + 1).has('\n')
-    if not has_next_line or is_batch_full(requests.size) { return Batch { requests } }
+    if not has_next_line or is_batch_full(requests.size, lookups) { return Batch { requests } }
   }
 }
 
-fn is_batch_full(size: Size) -> Bool {
-  size == max_batch_size or (size == small_batch_size and not config.has_memory_for_growth())
+fn is_batch_full(size: Size, lookups: Int) -> Bool {
+  size == max_batch_size
+    or lookups == max_batch_lookups
+    or (size == small_batch_size and not config.has_memory_for_growth())
 }
 
 fn log_outcome(request: Request, reply: Reply) {
