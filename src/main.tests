@@ -461,6 +461,27 @@ test "whatever fails, what any client was told stays true" {
   })
 }
 
+// A fault may cost an unconfirmed merge its line, but not one that a client was told had succeeded.
+test "whatever fails, a confirmed merge is logged, and a logged merge is kept" {
+  with_server(() => {
+    _ = add_five()
+    since = checkpoint()
+    during = simulate(() => run_clients("client", [[:merge(7, 8)], [:merge(10, 9)]]))
+    power_loss()
+    start([])
+
+    for (absorbed, survivor) in [(7, 8), (10, 9)] {
+      line = "info: merged survivor=\"{survivor}\" absorbed=\"{absorbed}\" absorbed_count=1"
+      times_logged = merge_lines(since).count(each => each == line)
+      expect times_logged <= 1
+      if during.any(call => call.result == "OK {survivor}") { expect times_logged == 1 }
+      if times_logged == 1 {
+        expect send("door", "LOOKUP {absorbed}").starts_with("OK {survivor} ")
+      }
+    }
+  })
+}
+
 test "whatever fails while a snapshot is saved or loaded, no merge is lost" {
   with_server(() => {
     before = add_five() + run_in_turn("staff", [:merge(7, 10), :merge(8, 9), :merge(7, 9)])
@@ -504,6 +525,30 @@ test "what a full disk refused doesn't appear after a crash" {
     power_loss()
     start([])
     expect send_all("later", lookups) == unchanged
+  })
+}
+
+test "with a full disk, lookups that are sent together with a change are answered" {
+  with_server(() => {
+    import_profiles()
+    set_disk_fault(:full)
+    expect send_all("staff", ["LOOKUP E-2", "MERGE E-2 R-7", "LOOKUP E-2"])
+      == ["OK E-2 2015-10-03 Ann Lee", "ERR unavailable", "OK E-2 2015-10-03 Ann Lee"]
+  })
+}
+
+test "while the disk can't confirm a merge, no lookup reports it or denies it" {
+  with_server(() => {
+    import_profiles()
+    since = checkpoint()
+    set_disk_fault(:error)
+    expect write_bytes("staff", "MERGE E-2 R-7\n", 30s).bytes() == "ERR unconfirmed\n"
+    expect write_bytes("door", "LOOKUP E-2\n", 30s).bytes() == "ERR unavailable\n"
+    expect since.was_logged(`warn: unconfirmed merge a="E-2" b="R-7"`)
+
+    set_disk_fault(:ok)
+    wait(10s)
+    expect send("later", "LOOKUP E-2") == "OK R-7 1998-06-12 Ann Marie Lee"
   })
 }
 
