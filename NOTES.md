@@ -4,6 +4,8 @@
 - **Who issues identifiers, and which is lowest?** The spec doesn't say. The importer gives each profile the identifier that it already has, so an import can be repeated, and its order can't decide a tie. A shorter identifier is lower, and those of one length go by ASCII order. So `9` is below `10` and `R-9` is below `R-10`, but `zed` is also below `anna`, and `8` is below `007`.
 - **What makes a record the earliest?** It's the date on the source record, which the importer gives, and not the time of the import.
 - **Who may merge?** The spec names staff, but no sign-in, so there's none. Anyone who can connect can read names, add profiles and merge them, and a merge can't be undone.
+- **Does the log have to be a complete record of merges?** It isn't one: a merge never waits for its line, and the last two rules below say when a line is lost. The alternative is to save each merge's account with the data, and add a command that lists them. That takes space for every merge, for good.
+- **Should a name be refused for a mark of text direction?** It gets `ERR bad_name`, so that no name can disguise the text around it. Hebrew and Arabic exports may have such marks, and the importer then has to strip them. The alternative is to accept the three marks (U+200E, U+200F and U+061C), and refuse only the overrides, embeddings and isolates.
 
 ## Rules that must always hold
 1. Every identifier that was ever added looks up exactly one surviving profile, and the survivor's own identifier looks up itself.
@@ -20,5 +22,7 @@
 - A connection that's silent for 60 s is closed. If there's no room for another, it gets `ERR unavailable` and is closed. But if one has been open for 5 s and never sent a request, that happens to it instead.
 - A connection whose first line looks like HTTP, even `MERGE / HTTP/1.1`, is closed with no reply, so that a web page can't send commands.
 - When the disk or memory is nearly full, additions and merges get `ERR unavailable`, and lookups go on. Memory is nearly full at 70% of its limit, which is `STET_MEMORY`, or else all that the container or the machine has.
+- While the disk can't confirm a change, as when its syncs fail, every lookup gets `ERR unavailable`.
 - A merge's log line lists up to 15 absorbed identifiers, beginning with their former survivor, and counts them all. Each of the others came first in the line of an earlier merge. A merge that had nothing to do is logged as `already merged`.
-- A merge is logged once it's saved, so a crash just then can lose its line, though not the merge. One that's answered `ERR unconfirmed` is logged as `unconfirmed merge`, with the two identifiers that it named.
+- A merge is logged once it's saved, so a crash can lose the lines of the merges that it hadn't answered yet. One that's answered `ERR unconfirmed` is logged as `unconfirmed merge`, with the two identifiers that it named. If it did take effect, sending it again logs `already merged`, so no line says whom it absorbed.
+- If standard error is a pipe or a socket whose reader falls behind, up to 1 MB of lines wait, and a crash loses them. Past that, lines are dropped, even those of confirmed merges, and one line says how many.

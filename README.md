@@ -24,6 +24,8 @@ The server logs the merge to standard error:
 
 SIGTERM or Ctrl-C stops it. After a crash, start the same build again and stop it cleanly before you upgrade. A million profiles take about 310 MB of memory, 7 s to import and just over a second to load.
 
+Once there's data, set `DATA_THERE=1`, or a mistyped folder starts an empty server with only a warning. Send standard error to a file, since a pipe that's read slowly loses lines of the log (NOTES.md).
+
 ## The protocol
 Each request is a line of up to 1,024 bytes, and gets one line in reply, in order. You can send many without waiting, as long as you read the replies meanwhile. A change is on disk before it's confirmed, and every request is safe to send again.
 
@@ -74,9 +76,9 @@ Cutting the input into lines and words, and choosing the error for a malformed l
 - Which characters are allowed: each byte in an identifier, each Unicode character in a name, and several kinds of invalid UTF-8.
 - That replies come in order, and that they and the log agree with a plain model across restarts. The log of four concurrent clients is enough to rebuild their groups.
 - That concurrent clients get answers that some sequential order explains, compared with the same model.
-- That what clients were told survives crashes, power failures, disk faults and snapshots.
+- That what clients were told survives crashes, power failures, disk faults and snapshots. Through crashes and disk faults, a confirmed merge is logged once, and a logged merge is kept.
 - That a connection is closed after 60 s of silence, or if it begins as HTTP.
-- The built server with 200,000 profiles and eight clients (test/run.stet), with no room for another connection (test/connections.stet), and with 36 clients looking people up once its 40 MB of memory is nearly full (test/memory.stet).
+- The built server with 200,000 profiles and eight clients (test/run.stet), with no room for another connection (test/connections.stet), and with 36 busy or slow clients while its 40 MB of memory fills up (test/memory.stet).
 
 ## What's checked at run time
 A snapshot that repeats an identifier with other details, or merges an unknown one, stops the server as it loads. The server is proved not to produce such rows itself.
