@@ -113,6 +113,33 @@ fn send_all(connection: Str, requests: [Text]) -> List<Text> {
   replies
 }
 
+test "a name keeps its marks of text direction, but needs more than those" {
+  sarah = "H-1 2001-06-01 שרה כהן"
+  sara = "L-1 1999-05-20 \u{200e}Sara Cohen"
+  layla = "A-1 2004-07-01 ليلى\u{61c} حداد"
+  with_server(() => {
+    expect send("import", "ADD {sarah}\u{200f}") == "OK"
+    expect send("door", "LOOKUP H-1") == "OK {sarah}\u{200f}"
+    expect send("import", "ADD {sarah}\u{200f}") == "OK"
+    expect send("import", "ADD {sarah}") == "ERR id_taken"
+
+    expect send_all("import", ["ADD {sara}", "ADD {layla}"]) == ["OK", "OK"]
+    expect send("staff", "MERGE H-1 L-1") == "OK L-1"
+    send_sigterm()
+    start([])
+    expect send_all("later", ["LOOKUP H-1", "LOOKUP A-1"]) == ["OK {sara}", "OK {layla}"]
+
+    for name in ["\u{200f}", "\u{200f} \u{200e}", "Ann\u{202e}eeL", "Ann\u{2066}Lee"] {
+      expect send("later", "ADD X-1 2001-06-01 {name}") == "ERR bad_name"
+    }
+
+    expect send("later", "LOOKUP X-1") == "ERR unknown_id"
+    expect send("later", "ADD X-2 2001-06-01 {"a".repeat(510)}\u{200f}") == "ERR bad_name"
+    expect send("later", "ADD X-2 2001-06-01 {"a".repeat(509)}\u{200f}") == "OK"
+    expect send("later", "ADD X-3\u{200f} 2001-06-01 Ann Lee") == "ERR bad_id"
+  })
+}
+
 // The proof of snapshots stops short of their bytes and the disk, which this goes through.
 test "300 profiles keep their records and survivors across a snapshot" (seed: u64) {
   var rng = random.new(seed)
