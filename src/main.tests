@@ -140,6 +140,42 @@ test "a name keeps its marks of text direction, but needs more than those" {
   })
 }
 
+// What may come before, between and after the letters of an exported name.
+table Extra          | chars: Str {
+  left_to_right_mark | "\u{200e}"
+  right_to_left_mark | "\u{200f}"
+  arabic_letter_mark | "\u{61c}"
+  mark_and_spaces    | "\u{200f}  \u{200f}"
+  no_break_space     | "\u{a0}"
+  non_joiner         | "\u{200c}"
+  combining_accent   | "\u{301}"
+  nothing            | ""
+}
+
+test "a name comes back as it was sent, also after each kind of restart" (drawn: [[Extra; 4]; 8]) {
+  scripts = [("An", "n"), ("שר", "ה"), ("ليل", "ى"), ("李", "明")]
+  profiles = List.filled_by(drawn.size, i => {
+    (head, tail) = scripts[i % scripts.size]
+    [a, b, c, d] = drawn[i]
+    "{i} 2001-06-01 {a.chars}{head}{b.chars}{tail}{c.chars}{d.chars}"
+  })
+
+  lookups = List.filled_by(profiles.size, i => "LOOKUP {i}")
+  expected = profiles.map(profile => "OK {profile}")
+  with_server(() => {
+    expect send_all("import", profiles.map(profile => "ADD {profile}")).all(reply => reply == "OK")
+    expect send_all("door", lookups) == expected
+
+    power_loss()
+    start([])
+    expect send_all("from-log", lookups) == expected
+
+    send_sigterm()
+    start_build(1, [])
+    expect send_all("from-snapshot", lookups) == expected
+  })
+}
+
 // The proof of snapshots stops short of their bytes and the disk, which this goes through.
 test "300 profiles keep their records and survivors across a snapshot" (seed: u64) {
   var rng = random.new(seed)

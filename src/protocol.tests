@@ -53,24 +53,46 @@ test "a separator ends an identifier, and is trimmed from a name" {
   }
 }
 
-// The code points that README.md says a name can't hold.
-table is_barred(point: Int) -> Bool {
-  0..=0x1f or 0x7f..=0x9f => true
-  0x2028 or 0x2029        => true
-  0x61c or 0x200e or 0x200f or 0x202a..=0x202e or 0x2066..=0x2069 => true
-  0x10fe80..=0x10feff     => true
-  else                    => false
+type Kind = barred | mark | space | other
+
+// What README.md says about each code point in a name.
+table kind_of(point: Int) -> Kind {
+  0..=0x1f or 0x7f..=0x9f            => :barred
+  0x2028 or 0x2029                   => :barred
+  0x202a..=0x202e or 0x2066..=0x2069 => :barred
+  0x10fe80..=0x10feff                => :barred
+  0x61c or 0x200e or 0x200f          => :mark
+  0x20 or 0xa0 or 0x1680 or 0x2000..=0x200a or 0x202f or 0x205f or 0x3000 => :space
+  else                               => :other
+}
+
+fn check_name(name: Str, is_allowed: Bool) {
+  if is_allowed {
+    expect added_name("ADD 7 1998-06-12 {name}") == name
+  } else {
+    expect parse("ADD 7 1998-06-12 {name}") fails :bad_name
+  }
 }
 
 test "a name keeps every character of Unicode but the barred ones" {
   for point in 0..=0x10ffff {
     char = Char.of(u32(point)) else continue
-    name = "A{char}B"
-    if is_barred(point) {
-      expect parse("ADD 7 1998-06-12 {name}") fails :bad_name
-    } else {
-      expect added_name("ADD 7 1998-06-12 {name}") == name
-    }
+    check_name("A{char}B", kind_of(point) is not :barred)
+  }
+}
+
+test "a name with marks needs a character that's neither a mark nor a space" {
+  for point in 0..=0x10ffff {
+    char = Char.of(u32(point)) else continue
+    check_name("\u{200e}{char}\u{61c}\u{200f}", kind_of(point) is :other)
+  }
+}
+
+// Saved data may hold such a name as a lone no-break space, and has to go on loading.
+test "any one character is a name, unless it's barred or a mark" {
+  for point in 0x21..=0x10ffff {
+    char = Char.of(u32(point)) else continue
+    check_name("{char}", kind_of(point) is :space | :other)
   }
 }
 
