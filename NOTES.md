@@ -5,7 +5,6 @@
 - **What makes a record the earliest?** It's the date on the source record, which the importer gives, and not the time of the import.
 - **Who may merge?** The spec names staff, but no sign-in, so there's none. Anyone who can connect can read names, add profiles and merge them, and a merge can't be undone.
 - **Does the log have to be a complete record of merges?** It isn't one: a merge never waits for its line, and the last two rules below say when a line is lost. The alternative is to save each merge's account with the data, and add a command that lists them. That takes space for every merge, for good.
-- **Should a name be refused for a mark of text direction?** It gets `ERR bad_name`, so that no name can disguise the text around it. Hebrew and Arabic exports may have such marks, and the importer then has to strip them. The alternative is to accept the three marks (U+200E, U+200F and U+061C), and refuse only the overrides, embeddings and isolates.
 
 ## Rules that must always hold
 1. Every identifier that was ever added looks up exactly one surviving profile, and the survivor's own identifier looks up itself.
@@ -14,9 +13,11 @@
 4. A merge joins the two groups that it names and nobody else. Merging a profile with itself changes nothing.
 5. Clients that act at once get answers that they could have got by taking turns.
 6. Whatever a client was told is still true after a crash or a power failure.
+7. A name that was accepted comes back exactly as it was sent, on one line, also after a restart.
 
 ## Other rules
 - A profile can't be edited or removed. A lookup gives the survivor's own name and date, and nothing from the absorbed profiles.
+- A name of nothing but direction marks and spaces is `ERR bad_name` whichever of Unicode's spaces (White_Space) it has, such as the no-break space. A name with no mark isn't refused for being invisible.
 - Commands are in capitals, and spaces or tabs separate the words. A stray CR or form feed does too, though not inside a name. Lines end in LF or CR LF. A blank line is `ERR bad_command`, and a last line with no ending isn't run.
 - Requests that are sent together aren't a transaction. One can fail while the later ones succeed.
 - A connection that's silent for 60 s is closed. If there's no room for another, it gets `ERR unavailable` and is closed. But if one has been open for 5 s and never sent a request, that happens to it instead.

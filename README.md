@@ -22,7 +22,7 @@ The server logs the merge to standard error:
 
     info: merged survivor="R-7" absorbed="E-2" absorbed_count=1
 
-SIGTERM or Ctrl-C stops it. After a crash, start the same build again and stop it cleanly before you upgrade. A million profiles take about 310 MB of memory, 7 s to import and just over a second to load.
+SIGTERM or Ctrl-C stops it. After a crash, start the same build again and stop it cleanly before you upgrade. Once a name with a direction mark is saved, a build that refuses those marks can't load the data. A million profiles take about 310 MB of memory, 7 s to import and just over a second to load.
 
 Once there's data, set `DATA_THERE=1`, or a mistyped folder starts an empty server with only a warning. Send standard error to a file, since a pipe that's read slowly loses lines of the log (NOTES.md).
 
@@ -35,7 +35,7 @@ Each request is a line of up to 1,024 bytes, and gets one line in reply, in orde
 | `MERGE id id` | `OK id`, the survivor of the two groups. |
 | `LOOKUP id` | `OK id yyyy-mm-dd name`, the surviving profile. |
 
-An identifier is 1 to 64 printable ASCII characters with no spaces, and case matters. A name is the rest of the line, 1 to 512 bytes of UTF-8 with no control characters. Nor can it hold a line or paragraph separator, a mark that changes the direction of text, or the private code points U+10FE80 to U+10FEFF.
+An identifier is 1 to 64 printable ASCII characters with no spaces, and case matters. A name is the rest of the line, 1 to 512 bytes of UTF-8 with no control characters. Nor can it hold a line or paragraph separator, an embedding, override or isolate of text direction (U+202A to U+202E, and U+2066 to U+2069), or the private code points U+10FE80 to U+10FEFF. It may hold the direction marks U+200E, U+200F and U+061C anywhere, but not just those and spaces. They're part of the name, so they count toward its size, and the same name without them is another name.
 
 | Error | Meaning |
 |-|-|
@@ -73,7 +73,8 @@ That stops at the rows. Turning them into bytes, and getting those to the disk a
 Cutting the input into lines and words, and choosing the error for a malformed line, are only tested. All the proofs assume that memory doesn't run out.
 
 ## What's only tested
-- Which characters are allowed: each byte in an identifier, each Unicode character in a name, and several kinds of invalid UTF-8.
+- Which characters are allowed: each byte in an identifier, each Unicode character in a name (alone, between letters and between direction marks), and several kinds of invalid UTF-8.
+- That a name comes back as it was sent after a power failure or a clean restart.
 - That replies come in order, and that they and the log agree with a plain model across restarts. The log of four concurrent clients is enough to rebuild their groups.
 - That concurrent clients get answers that some sequential order explains, compared with the same model.
 - That what clients were told survives crashes, power failures, disk faults and snapshots. Through crashes and disk faults, a confirmed merge is logged once, and a logged merge is kept.

@@ -14,9 +14,23 @@ fn is_id(text: Str) -> Bool {
   1 <= text.size <= max_id_size and text.bytes.all(byte => byte is '!'..='~')
 }
 
-// A name is sent back inside a line, so it can't hold a line ending or another control character.
 fn is_name(text: Str) -> Bool {
-  1 <= text.size <= max_name_size and not text.chars.any(char => char.is_unsafe_to_print())
+  1 <= text.size <= max_name_size
+    and not text.chars.any(char => is_barred(char))
+    and not is_only_marks(text)
+}
+
+// A name is sent back inside a line, so it can't hold a line ending or another control character.
+fn is_barred(char: Char) -> Bool { char.is_unsafe_to_print() and not is_direction_mark(char) }
+
+// Each of these acts as an invisible letter. Unlike an override, it can't reverse a word's letters.
+fn is_direction_mark(char: Char) -> Bool { char is '\u{200e}' | '\u{200f}' | '\u{61c}' }
+
+// Whether the text has marks, and nothing else but spaces. One with no mark doesn't count, since
+// saved data may hold a name that's just a no-break space.
+fn is_only_marks(text: Str) -> Bool {
+  text.chars.all(char => is_direction_mark(char) or char.is_space())
+    and text.chars.any(char => is_direction_mark(char))
 }
 
 // Whether `a` survives a merge with `b`. The earliest record wins, and then the lowest identifier.

@@ -98,11 +98,19 @@ pub fn format_bad_line(reason: BadLine) -> Text { "ERR {reason.name}" }
 proof fn name_is_one_line(name: Name) {
   claim not name.has('\n')
 
-  if name.bytes.find('\n') is some(at) {
-    utf8_chars_cut(name, at)
-    prove utf8_chars(name.bytes[at..])[0] == 10
-    prove utf8_chars(name).has(10)
-    prove every char in name.chars { char != '\n' }
-    prove every point in utf8_chars(name) { point != 10 }
+  has_no_line_feed_byte(name)
+}
+
+// In UTF-8, a line feed's byte is never part of another character.
+proof fn has_no_line_feed_byte(text: Str) {
+  require every char in text.chars { char != '\n' }
+
+  claim not text.has('\n')
+
+  if text.bytes.find('\n') is some(at) {
+    utf8_chars_cut(text, at)
+    prove utf8_chars(text.bytes[at..])[0] == 10
+    prove utf8_chars(text).has(10)
+    prove every point in utf8_chars(text) { point != 10 }
   }
 }
