@@ -4,28 +4,9 @@ import exec
 import net
 import settings
 import tasks
-import ./harness { start_server, stop_cleanly }
+import ./harness { ask, receive, start_server, stop_cleanly }
 
 const max_files = 64
-
-// Returns the next line with its ending, or what came before the server closed the connection.
-fn receive(connection: net.Conn) -> Text {
-  var received = List<u8>()
-  while not received.ends_with("\n") {
-    match tasks.limit_waits(30s, () => Net.read(connection, edit received, 1_024)) {
-      :ok(_) => {}
-      :closed => break
-      else => panic("the connection was reset or stalled")
-    }
-  }
-
-  received.utf8_lossy()
-}
-
-fn ask(connection: net.Conn, request: Str) -> Text {
-  if Net.write(connection, "{request}\n") is not :sent { panic("couldn't send") }
-  receive(connection)
-}
 
 // Returns a new connection that has added profile n, or none if the server had no room for it.
 fn join(port: net.Port, n: Int) -> net.Conn? {

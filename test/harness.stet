@@ -2,6 +2,7 @@
 import conns { Conns }
 import exec
 import net
+import tasks
 
 pub fn start_server(
   port: net.Port,
@@ -18,6 +19,25 @@ pub fn start_server(
 
 pub fn stop_cleanly(take server: exec.Child) {
   if exec.stop(server, :term, 30s) is not :exited(0) { panic("the server didn't stop cleanly") }
+}
+
+// Returns the next line with its ending, or what came before the server closed the connection.
+pub fn receive(connection: net.Conn) -> Text {
+  var received = List<u8>()
+  while not received.ends_with("\n") {
+    match tasks.limit_waits(30s, () => Net.read(connection, edit received, 1_024)) {
+      :ok(_) => {}
+      :closed => break
+      else => panic("the connection was reset or stalled")
+    }
+  }
+
+  received.utf8_lossy()
+}
+
+pub fn ask(connection: net.Conn, request: Str) -> Text {
+  if Net.write(connection, "{request}\n") is not :sent { panic("couldn't send") }
+  receive(connection)
 }
 
 // Sends `request(n)` for each n below `count`, dealt out among the clients, which all run at once.
