@@ -14,6 +14,7 @@
 5. Clients that act at once get answers that they could have got by taking turns.
 6. Whatever a client was told is still true after a crash or a power failure.
 7. A name that was accepted comes back exactly as it was sent, on one line, also after a restart.
+8. However many requests are refused, each gets its reply, and their warnings never take the place of a merge's line. The last rule below has the one exception.
 
 ## Other rules
 - A profile can't be edited or removed. A lookup gives the survivor's own name and date, and nothing from the absorbed profiles.
@@ -24,6 +25,7 @@
 - A connection whose first line looks like HTTP, even `MERGE / HTTP/1.1`, is closed with no reply, so that a web page can't send commands.
 - When the disk or memory is nearly full, additions and merges get `ERR unavailable`, and lookups go on. Memory is nearly full at 70% of its limit, which is `STET_MEMORY`, or else all that the container or the machine has.
 - While the disk can't confirm a change, as when its syncs fail, every lookup gets `ERR unavailable`.
+- Two refusals have the same cause if their warnings would read the same. Only the warnings for `ERR unavailable` are limited, so each `ERR unconfirmed` is logged. Those that were left out aren't counted.
 - A merge's log line lists up to 15 absorbed identifiers, beginning with their former survivor, and counts them all. Each of the others came first in the line of an earlier merge. A merge that had nothing to do is logged as `already merged`.
 - A merge is logged once it's saved, so a crash can lose the lines of the merges that it hadn't answered yet. One that's answered `ERR unconfirmed` is logged as `unconfirmed merge`, with the two identifiers that it named. If it did take effect, sending it again logs `already merged`, so no line says whom it absorbed.
-- If standard error is a pipe or a socket whose reader falls behind, up to 1 MB of lines wait, and a crash loses them. Past that, lines are dropped, even those of confirmed merges, and one line says how many.
+- If standard error is a pipe or a socket whose reader falls behind, up to 1 MB of lines wait, and a crash loses them. Past that, lines are dropped, even those of confirmed merges, and one line says how many. Warnings share that room, and each connection's first is always logged. So about 15,000 refused connections can fill it while the reader is stalled.

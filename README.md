@@ -22,6 +22,8 @@ The server logs the merge to standard error:
 
     info: merged survivor="R-7" absorbed="E-2" absorbed_count=1
 
+It also warns when a request gets `ERR unavailable`, and gives the cause. Each connection logs a cause at once, and then at most once in any ten seconds.
+
 SIGTERM or Ctrl-C stops it. After a crash, start the same build again and stop it cleanly before you upgrade. Once a name with a direction mark is saved, a build that refuses those marks can't load the data. A million profiles take about 310 MB of memory, 7 s to import and just over a second to load.
 
 Once there's data, set `DATA_THERE=1`, or a mistyped folder starts an empty server with only a warning. Send standard error to a file, since a pipe that's read slowly loses lines of the log (NOTES.md).
@@ -60,6 +62,11 @@ An identifier is 1 to 64 printable ASCII characters with no spaces, and case mat
 
 These proofs stop at one command and its answer. That the server passes each request to `execute` or to the lookup, and writes a merge's answer to the log, is only tested.
 
+**Logging one reply,** in `log_outcome` (src/talk.stet)
+- Whatever the connection has already warned of, a merge that succeeded or is unconfirmed is always passed to the log.
+
+What that line says is only tested, and NOTES.md says when it can still be lost.
+
 **Snapshots** (src/proofs/snapshots.stet)
 - Restoring a snapshot's rows in order gives every identifier the record and the survivor that it had, adds no other, and doesn't panic.
 
@@ -78,8 +85,9 @@ Cutting the input into lines and words, and choosing the error for a malformed l
 - That replies come in order, and that they and the log agree with a plain model across restarts. The log of four concurrent clients is enough to rebuild their groups.
 - That concurrent clients get answers that some sequential order explains, compared with the same model.
 - That what clients were told survives crashes, power failures, disk faults and snapshots. Through crashes and disk faults, a confirmed merge is logged once, and a logged merge is kept.
+- That each connection logs each cause of `ERR unavailable` at once, and then at most once in ten seconds.
 - That a connection is closed after 60 s of silence, or if it begins as HTTP.
-- The built server with 200,000 profiles and eight clients (test/run.stet), with no room for another connection (test/connections.stet), and with 36 busy or slow clients while its 40 MB of memory fills up (test/memory.stet).
+- The built server with 200,000 profiles and eight clients (test/run.stet), with no room for another connection (test/connections.stet), with 36 busy or slow clients while its 40 MB of memory fills up (test/memory.stet), and with an import of 500,000 profiles that don't fit (test/warnings.stet).
 
 ## What's checked at run time
 A snapshot that repeats an identifier with other details, or merges an unknown one, stops the server as it loads. The server is proved not to produce such rows itself.

@@ -17,6 +17,8 @@ const max_batch_lookups = 32
 // When memory is nearly full, even a whole batch of changes is too much to hold.
 const small_batch_size = 16
 
+const warning_interval = 10s
+
 pub const options: listener.Options = listener.Options {
   shutdown_timeout: 4s,
   memory_per_connection: 2 * max_batch_size * max_line_size,  // a batch and its replies
@@ -25,11 +27,23 @@ pub const options: listener.Options = listener.Options {
 // Requests that arrived together, and so can share one wait for the disk. A bad line ends a batch.
 type Batch { requests: List<Request>, bad_line: BadLine? = none }
 
+// When one connection last logged each cause of "ERR unavailable". A cause is the error's message,
+// which is what the log shows, and the engine has only a few of those.
+type Warnings { last_logged: Map<Text, MonotonicTime> = Map() }
+
+// Returns whether to log the cause now, and if so, remembers that it was.
+fn Warnings.admit(edit self, cause: Str, now: MonotonicTime) -> Bool {
+  if @last_logged.get(cause) is some(last) and now - last < warning_interval { return false }
+  @last_logged[cause] = now
+  true
+}
+
 pub fn handle_connection(edit connection: listener.Connection) {
+  var warnings = Warnings {}
   loop {
     connection.mark_idle()  // A shutdown doesn't wait for a connection that is between requests.
     Batch { requests, bad_line } = read_batch(edit connection)
-    connection.send(answer(requests))
+    connection.send(answer(requests, edit warnings))
 
     if bad_line is some(reason) {
       connection.send("{protocol.format_bad_line(reason)}\n")
@@ -44,9 +58,9 @@ pub fn handle_connection(edit connection: listener.Connection) {
 
 // Runs and logs the requests, and returns their replies' lines. It takes the requests, so that only
 // those lines are held while a slow client reads them.
-fn answer(take requests: List<Request>) -> Text {
+fn answer(take requests: List<Request>, edit warnings: Warnings) -> Text {
   replies = state_machine.call_all(Engine, requests)
-  for index, reply in replies { log_outcome(requests[index], reply) }
+  for index, reply in replies { log_outcome(requests[index], reply, edit warnings) }
   replies.map(reply => "{protocol.format_reply(reply)}\n").join("")
 }
 
@@ -71,7 +85,13 @@ fn is_batch_full(size: Size, lookups: Int) -> Bool {
     or (size == small_batch_size and not config.has_memory_for_growth())
 }
 
-fn log_outcome(request: Request, reply: Reply) {
+fn log_outcome(request: Request, reply: Reply, edit warnings: Warnings) {
+  // Whatever was refused before, a merge that took effect, or may have, gets its line.
+  claim if reply is :answered(:merged(_)) { logging.log called }
+  claim if request is :execute(:merge(_, _)) and reply is :failed(failure) {
+    failure.had_no_effect() or logging.warn called
+  }
+
   match reply {
     :answered(:merged(merge)) => logging.log(
       :info,
@@ -82,7 +102,7 @@ fn log_outcome(request: Request, reply: Reply) {
     :failed(failure) => {
       if request is :execute(:merge(a, b)) and not failure.had_no_effect() {
         logging.warn("unconfirmed merge", [("a", "{a}"), ("b", "{b}"), ("error", "{failure}")])
-      } else {
+      } else if not failure.had_no_effect() or warnings.admit("{failure}", Clock.monotonic()) {
         logging.warn("request failed", [("error", "{failure}")])
       }
     }
