@@ -1,11 +1,5 @@
 # Notes
 
-## Open questions
-- **Who issues identifiers, and which is lowest?** The spec doesn't say. The importer gives each profile the identifier that it already has, so an import can be repeated, and its order can't decide a tie. A shorter identifier is lower, and those of one length go by ASCII order. So `9` is below `10` and `R-9` is below `R-10`, but `zed` is also below `anna`, and `8` is below `007`.
-- **What makes a record the earliest?** It's the date on the source record, which the importer gives, and not the time of the import.
-- **Who may merge?** The spec names staff, but no sign-in, so there's none. Anyone who can connect can read names, add profiles and merge them, and a merge can't be undone.
-- **Does the log have to be a complete record of merges?** It isn't one: a merge never waits for its line, and the last two rules below say when a line is lost. The alternative is to save each merge's account with the data, and add a command that lists them. That takes space for every merge, for good.
-
 ## Rules that must always hold
 1. Every identifier that was ever added looks up exactly one surviving profile, and the survivor's own identifier looks up itself.
 2. The survivor is the earliest record of those that were merged, and the lowest identifier breaks a tie. It doesn't matter which was named first, or who clicked first.
@@ -17,6 +11,9 @@
 8. However many requests are refused, each gets its reply, and their warnings never take the place of a merge's line. The last rule below has the one exception.
 
 ## Other rules
+- The importer gives each profile its identifier. A shorter identifier is lower, and those of one length go by ASCII order. So `9` is below `10` and `R-9` is below `R-10`, but `zed` is also below `anna`, and `8` is below `007`.
+- The earliest record is the one with the earliest date on its source record, which the importer gives. The time of the import doesn't matter.
+- There's no sign-in. Anyone who can connect can read names, add profiles and merge them, and a merge can't be undone.
 - A profile can't be edited or removed. A lookup gives the survivor's own name and date, and nothing from the absorbed profiles.
 - A name of nothing but direction marks and spaces is `ERR bad_name` whichever of Unicode's spaces (White_Space) it has, such as the no-break space. A name with no mark isn't refused for being invisible.
 - Commands are in capitals, and spaces or tabs separate the words. A stray CR or form feed does too, though not inside a name. Lines end in LF or CR LF. A blank line is `ERR bad_command`, and a last line with no ending isn't run.
@@ -27,5 +24,6 @@
 - While the disk can't confirm a change, as when its syncs fail, every lookup gets `ERR unavailable`.
 - Two refusals have the same cause if their warnings would read the same. Only the warnings for `ERR unavailable` are limited, so each `ERR unconfirmed` is logged. Those that were left out aren't counted.
 - A merge's log line lists up to 15 absorbed identifiers, beginning with their former survivor, and counts them all. Each of the others came first in the line of an earlier merge. A merge that had nothing to do is logged as `already merged`.
+- The saved data is the record of merges, and the log needn't be a complete one. A merge never waits for its line, and the next two rules say when a line is lost.
 - A merge is logged once it's saved, so a crash can lose the lines of the merges that it hadn't answered yet. One that's answered `ERR unconfirmed` is logged as `unconfirmed merge`, with the two identifiers that it named. If it did take effect, sending it again logs `already merged`, so no line says whom it absorbed.
 - If standard error is a pipe or a socket whose reader falls behind, up to 1 MB of lines wait, and a crash loses them. Past that, lines are dropped, even those of confirmed merges, and one line says how many. Warnings share that room, and each connection's first is always logged. So about 15,000 refused connections can fill it while the reader is stalled.
