@@ -26,4 +26,4 @@
 - A merge's log line lists up to 15 absorbed identifiers, beginning with their former survivor, and counts them all. Each of the others came first in the line of an earlier merge. A merge that had nothing to do is logged as `already merged`.
 - The saved data is the record of merges, and the log needn't be a complete one. A merge never waits for its line, and the next two rules say when a line is lost.
 - A merge is logged once it's saved, so a crash can lose the lines of the merges that it hadn't answered yet. One that's answered `ERR unconfirmed` is logged as `unconfirmed merge`, with the two identifiers that it named. If it did take effect, sending it again logs `already merged`, so no line says whom it absorbed.
-- If standard error is a pipe or a socket whose reader falls behind, up to 1 MB of lines wait, and a crash loses them. Past that, lines are dropped, even those of confirmed merges, and one line says how many. Warnings share that room, and each connection's first is always logged. So about 15,000 refused connections can fill it while the reader is stalled.
+- If standard error is a pipe or a socket whose reader falls behind, up to 1 MB of lines wait, and a crash loses them. Past that, lines are dropped, even those of confirmed merges, and one line says how many. Warnings share that room, and each connection's first is always logged. So 15,000 to 20,000 refused connections can fill it while the reader is stalled.

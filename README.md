@@ -63,7 +63,7 @@ An identifier is 1 to 64 printable ASCII characters with no spaces, and case mat
 These proofs stop at one command and its answer. That the server passes each request to `execute` or to the lookup, and writes a merge's answer to the log, is only tested.
 
 **Logging one reply,** in `log_outcome` (src/talk.stet)
-- Whatever the connection has already warned of, a merge that succeeded or is unconfirmed is always passed to the log.
+- Whatever the connection has already warned of, a merge that succeeded or is unconfirmed always has a line passed to the log.
 
 What that line says is only tested, and NOTES.md says when it can still be lost.
 
