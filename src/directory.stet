@@ -45,9 +45,6 @@ pub spec fn Directory.are_merged(self, a: Id, b: Id) -> Bool {
   @look_up(a) is not none and @look_up(a) == @look_up(b)
 }
 
-// The profile that was added under this identifier.
-pub spec fn Directory.record(self, id: Id) -> Profile? { @profiles[try @positions.get(id)] }
-
 pub type Refusal = id_taken | unknown_id
 
 // What a merge did. An identifier is absorbed if the merge gave it a new survivor.
@@ -75,6 +72,9 @@ spec fn is_absorbed(id: Id, before: Directory, after: Directory) -> Bool {
 }
 
 pub fn Directory.new() -> Directory { Directory {} }
+
+// Returns the profile that was added under this identifier, even if it has been absorbed.
+pub fn Directory.record(self, id: Id) -> Profile? { @profiles[try @positions.get(id)] }
 
 // Returns the profile that survives in id's group, or none if id was never added.
 pub fn Directory.look_up(self, id: Id) -> Profile? {

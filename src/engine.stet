@@ -11,7 +11,10 @@ pub type Answer = added | merged(Merge)
 
 Command is Bytes
 
-pub shared port Engine = state_machine.Machine<Directory, Command, Id, Answer, Refusal, Profile?>
+pub type Query = look_up(Id) | record(Id)
+pub type Finding = profile(Profile) | refused(Refusal)
+
+pub shared port Engine = state_machine.Machine<Directory, Command, Query, Answer, Refusal, Finding>
 
 // Loads what's saved in `folder`, and answers calls to Engine for as long as `serve` runs.
 pub fn run(folder: Path, serve: concurrent fn() fails error.Error) {
@@ -21,7 +24,7 @@ pub fn run(folder: Path, serve: concurrent fn() fails error.Error) {
     Directory.new,
     config: state_machine.Config<Command> { may_grow: may_grow },
     execute: execute,
-    look_up: Directory.look_up,
+    look_up: look_up,
     serve: serve,
   )
 }
@@ -95,5 +98,24 @@ spec fn is_merge(x: Profile, y: Profile, before: Directory, after: Directory) ->
     was = before.look_up(id)
     after.record(id) == before.record(id)
       and after.look_up(id) == if was == x or was == y { some(choose_survivor(x, y)) } else { was }
+  }
+}
+
+// Every request that changes nothing comes through here.
+fn look_up(directory: Directory, query: Query) -> Finding {
+  claim if query is :look_up(id) { shows(result, directory.look_up(id)) }
+  claim if query is :record(id) { shows(result, directory.record(id)) }
+
+  match query {
+    :look_up(id) => :profile(directory.look_up(id) else return :refused(:unknown_id))
+    :record(id) => :profile(directory.record(id) else return :refused(:unknown_id))
+  }
+}
+
+spec fn shows(finding: Finding, expected: Profile?) -> Bool {
+  if expected is some(profile) {
+    finding == :profile(profile)
+  } else {
+    finding is :refused(:unknown_id)
   }
 }

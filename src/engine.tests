@@ -8,7 +8,7 @@ import ./protocol
 fn reply_to(edit directory: Directory, step: Step) -> Text {
   request = protocol.parse(step.line()) catch _ { panic("a step's line is valid") }
   match request {
-    :look_up(id) => protocol.format_reply(:looked_up(directory.look_up(id)))
+    :look_up(query) => protocol.format_reply(:looked_up(look_up(directory, query)))
     :execute(command) => {
       answer = execute(edit directory, command) catch reason {
         return protocol.format_reply(:refused(reason))
@@ -32,7 +32,9 @@ test "every reply agrees with the model, across snapshots" (years: [Year; 4], ev
     }
 
     for id in 7..=12 {
-      expect reply_to(edit directory, :look_up(id)) == model.reply_to(:look_up(id))
+      for step in [Step.look_up(id), :record(id)] {
+        expect reply_to(edit directory, step) == model.reply_to(step)
+      }
     }
   }
 }

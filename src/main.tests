@@ -66,6 +66,16 @@ test "every identifier in two merged groups finds the earliest record" {
   })
 }
 
+test "a record shows a profile as it was added, even once it's absorbed" {
+  with_server(() => {
+    import_profiles()
+    expect send("staff", "MERGE E-2 R-7") == "OK R-7"
+    expect send("staff", "RECORD E-2") == "OK E-2 2015-10-03 Ann Lee"
+    expect send("staff", "RECORD R-7") == "OK R-7 1998-06-12 Ann Marie Lee"
+    expect send("staff", "RECORD X-1") == "ERR unknown_id"
+  })
+}
+
 test "repeating a merge or an import, or merging a profile with itself, changes nothing" {
   with_server(() => {
     import_profiles()

@@ -6,13 +6,14 @@
 pub type Number = Int where 7 <= it <= 12
 pub type Year = Int where 1990 <= it <= 1992
 
-pub type Step = add(Number, Year) | merge(Number, Number) | look_up(Number)
+pub type Step = add(Number, Year) | merge(Number, Number) | look_up(Number) | record(Number)
 
 pub fn Step.line(self) -> Text {
   match self {
     :add(id, year) => "ADD {id} {year}-06-01 Person {id}"
     :merge(a, b) => "MERGE {a} {b}"
     :look_up(id) => "LOOKUP {id}"
+    :record(id) => "RECORD {id}"
   }
 }
 
@@ -47,6 +48,11 @@ pub fn Model.reply_to(edit self, step: Step) -> Text {
       group = @group_of(id) else return "ERR unknown_id"
       (year, survivor) = group[0]
       "OK {survivor} {year}-06-01 Person {survivor}"
+    }
+    :record(id) => {
+      group = @group_of(id) else return "ERR unknown_id"
+      (year, _) = group.first_where(record => record.1 == id) else panic("it's in its own group")
+      "OK {id} {year}-06-01 Person {id}"
     }
   }
 }

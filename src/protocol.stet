@@ -2,11 +2,11 @@
 import time
 import server/state_machine
 import ./directory { Refusal }
-import ./engine { Answer, Command }
+import ./engine { Answer, Command, Finding, Query }
 import ./profile { Id, Name, Profile }
 
-pub type Request = state_machine.Call<Command, Id>
-pub type Reply = state_machine.Reply<Answer, Refusal, Profile?>
+pub type Request = state_machine.Call<Command, Query>
+pub type Reply = state_machine.Reply<Answer, Refusal, Finding>
 
 // The client gets "ERR" and the case's name.
 pub type BadLine = bad_command | bad_arguments | bad_id | bad_date | bad_name
@@ -14,7 +14,7 @@ pub type BadLine = bad_command | bad_arguments | bad_id | bad_date | bad_name
 pub fn parse(line: [u8]) -> Request {
   claim never panics
   claim if succeeds { spells(line.words_n(4), result) }
-  claim if line.words_n(4) is ["LOOKUP", id] and is_id_word(id) { succeeds }
+  claim if line.words_n(4) is ["LOOKUP" | "RECORD", id] and is_id_word(id) { succeeds }
   claim if line.words_n(4) is ["MERGE", a, b] and is_id_word(a) and is_id_word(b) { succeeds }
   claim if line.words_n(4) is ["ADD", id, date, name] and name.trim().utf8() is some(text) {
     succeeds
@@ -24,8 +24,9 @@ pub fn parse(line: [u8]) -> Request {
   match line.words_n(4) {
     ["ADD", id, date, name] => :execute(:add(parse_profile(id, date, name)))
     ["MERGE", a, b] => :execute(:merge(parse_id(a), parse_id(b)))
-    ["LOOKUP", id] => :look_up(parse_id(id))
-    ["ADD" | "MERGE" | "LOOKUP", ..] => fail BadLine.bad_arguments
+    ["LOOKUP", id] => :look_up(:look_up(parse_id(id)))
+    ["RECORD", id] => :look_up(:record(parse_id(id)))
+    ["ADD" | "MERGE" | "LOOKUP" | "RECORD", ..] => fail BadLine.bad_arguments
     else => fail BadLine.bad_command
   }
 }
@@ -40,7 +41,8 @@ spec fn spells(words: [[u8]], request: Request) -> Bool {
         and name.trim() == profile.name.bytes
     }
     :execute(:merge(a, b)) => words is ["MERGE", x, y] and x == a.bytes and y == b.bytes
-    :look_up(id) => words is ["LOOKUP", word] and word == id.bytes
+    :look_up(:look_up(id)) => words is ["LOOKUP", word] and word == id.bytes
+    :look_up(:record(id)) => words is ["RECORD", word] and word == id.bytes
   }
 }
 
@@ -73,22 +75,21 @@ pub fn format_reply(reply: Reply) -> Text {
   // A second line would be taken for the reply to the client's next request.
   claim not result.has('\n')
   claim if reply is :answered(:merged(merge)) { result == "OK " + merge.survivor }
-  claim if reply is :looked_up(some(found)) {
+  claim if reply is :looked_up(:profile(found)) {
     result.bytes == "OK " + found.id + " " + time.date_text(found.recorded) + " " + found.name
   }
 
   // A client stops trying once it's told "OK", and takes "unavailable" to mean that nothing
   // changed.
-  claim result.starts_with("OK") == (reply is :answered(_) | :looked_up(some(_)))
+  claim result.starts_with("OK") == (reply is :answered(_) | :looked_up(:profile(_)))
   claim if result == "ERR unavailable" { reply is :failed(failure) and failure.had_no_effect() }
 
-  proof if reply is :looked_up(some(found)) { name_is_one_line(found.name) }
+  proof if reply is :looked_up(:profile(found)) { name_is_one_line(found.name) }
   match reply {
     :answered(:added) => "OK"
     :answered(:merged(merge)) => "OK {merge.survivor}"
-    :looked_up(some(profile)) => "OK {profile.id} {profile.recorded} {profile.name}"
-    :looked_up(none) => "ERR unknown_id"
-    :refused(reason) => "ERR {reason.name}"
+    :looked_up(:profile(profile)) => "OK {profile.id} {profile.recorded} {profile.name}"
+    :refused(reason) | :looked_up(:refused(reason)) => "ERR {reason.name}"
     :failed(failure) => if failure.had_no_effect() { "ERR unavailable" } else { "ERR unconfirmed" }
   }
 }

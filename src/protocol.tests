@@ -5,12 +5,14 @@ fn added_name(line: [u8]) -> Text? {
   profile.name
 }
 
-expect parse(" LOOKUP\tann@example.org ") == :look_up("ann@example.org")
+expect parse(" LOOKUP\tann@example.org ") == :look_up(:look_up("ann@example.org"))
+expect parse("RECORD E-7") == :look_up(:record("E-7"))
 expect added_name("ADD  7  1998-06-12  Ann  van Lee ") == "Ann  van Lee"
 
 expect parse("") fails :bad_command
 expect parse("lookup 7") fails :bad_command
 expect parse("LOOKUP 7 8") fails :bad_arguments
+expect parse(each("RECORD", "RECORD 7 8")) fails :bad_arguments
 expect parse("MERGE 7") fails :bad_arguments
 expect parse("MERGE 7 8 9") fails :bad_arguments
 expect parse("ADD 7 1998-06-12 ") fails :bad_arguments
@@ -34,8 +36,13 @@ fn refusal(line: [u8]) -> BadLine? {
 const separators: [u8] = " \t\r\x0c"
 
 test "an identifier holds the bytes from 0x21 to 0x7e, in any place and any command" {
-  (start, end) =
-    each(("LOOKUP ", ""), ("MERGE ", " 7"), ("MERGE 7 ", ""), ("ADD ", " 1998-06-12 A"))
+  (start, end) = each(
+    ("ADD ", " 1998-06-12 A"),
+    ("MERGE ", " 7"),
+    ("MERGE 7 ", ""),
+    ("LOOKUP ", ""),
+    ("RECORD ", ""),
+  )
   (left, right) = each(("", ""), ("a", ""), ("", "b"), ("a", "b"))
   for n in 0..=255 {
     byte = u8(n)
