@@ -51,7 +51,7 @@ pub fn choose_survivor(a: Profile, b: Profile) -> Profile {
   if outranks(b, a) { b } else { a }
 }
 
-spec fn is_lower(a: Id, b: Id) -> Bool { a.size < b.size or (a.size == b.size and a < b) }
+pub spec fn is_lower(a: Id, b: Id) -> Bool { a.size < b.size or (a.size == b.size and a < b) }
 
 // The directory never holds two different profiles with one identifier.
 pub proof fn argument_order_is_ignored(a: Profile, b: Profile) {

@@ -1,0 +1,131 @@
+// The marks that keep people apart, filed by the two groups that each stands between. So finding
+// the mark that blocks a merge never takes a search, however many marks the groups have.
+//
+// A group is named by its root in the union-find. Each mark is filed twice, once as each of its
+// groups sees it, since which mark is lowest depends on which group is named first.
+must not panic
+
+import sorted { SortedMap }
+import ./profile { Id, is_lower }
+
+// A mark as one group sees it: `near` is in that group, and `far` is in the other.
+pub data Mark { near: Id, far: Id }
+
+pub fn Mark.reversed(self) -> Mark { Mark { near: @far, far: @near } }
+
+pub spec fn Mark.is_before(self, other: Mark) -> Bool {
+  is_lower(@near, other.near) or (@near == other.near and is_lower(@far, other.far))
+}
+
+// The sizes put the keys in the order of their marks.
+type SortKey = (Size, Id, Size, Id)
+
+fn Mark.key(self) -> SortKey { (@near.size, @near, @far.size, @far) }
+
+fn mark_of(key: SortKey) -> Mark { Mark { near: key.1, far: key.3 } }
+
+// The marks from one group to another.
+type Bundle { keys: SortedMap<SortKey, ()> = SortedMap.new() }
+  claim @keys.is_valid()
+  claim every entry in @keys.entries() { entry.key == mark_of(entry.key).key() }
+
+spec fn Bundle.has(self, mark: Mark) -> Bool { @keys.has(mark.key()) }
+
+// Returns whether the mark is new.
+fn Bundle.add(edit self, mark: Mark) -> Bool {
+  claim result == not (old self).has(mark)
+  claim every each: Mark { @has(each) == (each == mark or (old self).has(each)) }
+
+  @keys.put(mark.key(), ()) is none
+}
+
+fn Bundle.lowest(self) -> Mark? {
+  claim if result is some(mark) { @has(mark) }
+  claim every each: Mark {
+    if @has(each) { result is some(mark) and not each.is_before(mark) }
+  }
+
+  mark_of((try @keys.first()).key)
+}
+
+// Moves the smaller bundle into the larger, so that no mark is moved often.
+fn Bundle.take_in(edit self, take other: Bundle) {
+  claim every each: Mark {
+    @has(each) == ((old self).has(each) or (old other).has(each))
+  }
+
+  var rest = other
+  if @keys.size < rest.keys.size { swap(edit self, edit rest) }
+  while rest.keys.pop_first() is some(entry) { _ = @keys.put(entry.key, ()) }
+}
+
+// A group with no marks has no entry, and so costs nothing.
+type Bundles = Map<Size, Map<Size, Bundle>>
+
+spec fn holds(bundles: Bundles, from: Size, to: Size, mark: Mark) -> Bool {
+  bundles.get(from) is some(row) and row.get(to) is some(bundle) and bundle.has(mark)
+}
+
+// Returns the bundle from one group to another, which is added if there's none.
+fn bundle_for(edit bundles: Bundles, from: Size, to: Size) -> edit Bundle {
+  bundles.get_or_insert(from, Map()).get_or_insert(to, Bundle {})
+}
+
+pub type Marks { bundles: Bundles = Map() }
+  claim every from: Size, to: Size, mark: Mark {
+    if @has(from, to, mark) { from != to and @has(to, from, mark.reversed()) }
+  }
+
+pub spec fn Marks.has(self, from: Size, to: Size, mark: Mark) -> Bool {
+  holds(@bundles, from, to, mark)
+}
+
+pub fn Marks.new() -> Marks { Marks {} }
+
+// Returns the mark with the lowest identifier in `from`, and then the lowest in `to`.
+pub fn Marks.lowest(self, from: Size, to: Size) -> Mark? {
+  claim if result is some(mark) { @has(from, to, mark) }
+  claim every each: Mark {
+    if @has(from, to, each) { result is some(mark) and not each.is_before(mark) }
+  }
+
+  (try (try @bundles.get(from)).get(to)).lowest()
+}
+
+// Returns whether the mark is new.
+pub fn Marks.add(edit self, from: Size, to: Size, mark: Mark) -> Bool {
+  require from != to
+  claim result == not (old self).has(from, to, mark)
+  claim every g: Size, h: Size, each: Mark {
+    @has(g, h, each) == ((old self).has(g, h, each) or is_same(g, h, each, from, to, mark))
+  }
+
+  _ = bundle_for(edit @bundles, to, from).add(mark.reversed())
+  bundle_for(edit @bundles, from, to).add(mark)
+}
+
+// Whether the first three name the same mark as the last three, as either group sees it.
+pub spec fn is_same(g: Size, h: Size, each: Mark, from: Size, to: Size, mark: Mark) -> Bool {
+  (g == from and h == to and each == mark) or (g == to and h == from and each == mark.reversed())
+}
+
+// Files the marks of the group `emptied` under `kept`, which it has been joined to.
+pub fn Marks.join(edit self, kept: Size, emptied: Size) {
+  proved require kept != emptied, every mark: Mark { not @has(kept, emptied, mark) }
+  claim every g: Size, h: Size, mark: Mark {
+    @has(g, h, mark)
+      == (g != emptied
+        and h != emptied
+        and ((old self).has(g, h, mark)
+          or (g == kept and (old self).has(emptied, h, mark))
+          or (h == kept and (old self).has(g, emptied, mark))))
+  }
+
+  row = @bundles.swap_remove(emptied) else return
+  for (other, bundle) in take row.into_list() {
+    bundle_for(edit @bundles, kept, other).take_in(bundle)
+    if edit @bundles.get(other) is some(theirs) and theirs.swap_remove(emptied) is some(back) {
+      theirs.get_or_insert(kept, Bundle {}).take_in(back)
+    }
+  }
+}
