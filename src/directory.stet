@@ -1,10 +1,12 @@
-// All the profiles, and which of them have been merged. Nothing here waits or uses a port.
+// All the profiles, and which of them have been merged or are kept apart. Nothing here waits or
+// uses a port.
 must only panic explicitly
 
 part proofs/counting, proofs/snapshots
 
 import bytes { Bytes }
 import server/state_machine
+import ./marks { Mark, Marks }
 import ./profile { choose_survivor, Id, Profile }
 import ./union_find { UnionFind }
 
@@ -18,6 +20,7 @@ pub type Directory {
   positions: Map<Id, Size> = Map(),
   groups: UnionFind = UnionFind.new(),
   survivors: List<Size> = [],  // A group's survivor is at its root. The other entries are stale.
+  marks: Marks = Marks.new(),
 }
   claim @groups.size() == @profiles.size and @survivors.size == @profiles.size
   claim every id, position in @positions {
@@ -34,6 +37,11 @@ pub type Directory {
       and choose_survivor(@profiles[survivor], profile) == @profiles[survivor]
   }
 
+  // Each mark is filed under the groups that its identifiers are in now.
+  claim every from: Size, to: Size, mark: Mark {
+    if @marks.has(from, to, mark) { @group_of(mark.near) == from and @group_of(mark.far) == to }
+  }
+
   // No identifier is forgotten, and once two have the same survivor, they always do.
   claim every method {
     every a: Id, b: Id {
@@ -45,7 +53,28 @@ pub spec fn Directory.are_merged(self, a: Id, b: Id) -> Bool {
   @look_up(a) is not none and @look_up(a) == @look_up(b)
 }
 
-pub type Refusal = id_taken | unknown_id
+// Whether a mark stands on exactly this pair.
+pub spec fn Directory.is_marked(self, a: Id, b: Id) -> Bool {
+  @group_of(a) is some(from)
+    and @group_of(b) is some(to)
+    and @marks.has(from, to, Mark { near: a, far: b })
+}
+
+// Whether this mark stands, with its near end in a's group and its far end in b's.
+pub spec fn Directory.stands_between(self, mark: Mark, a: Id, b: Id) -> Bool {
+  @is_marked(mark.near, mark.far) and @are_merged(mark.near, a) and @are_merged(mark.far, b)
+}
+
+pub spec fn Directory.is_lowest_between(self, mark: Mark, a: Id, b: Id) -> Bool {
+  @stands_between(mark, a, b)
+    and every other: Mark { not (@stands_between(other, a, b) and other.is_before(mark)) }
+}
+
+pub spec fn Directory.has_marks_of(self, other: Directory) -> Bool {
+  every a: Id, b: Id { @is_marked(a, b) == other.is_marked(a, b) }
+}
+
+pub type Refusal = id_taken | unknown_id | same_person | kept_apart(Mark)
 
 // What a merge did. An identifier is absorbed if the merge gave it a new survivor.
 pub data Merge {
@@ -96,6 +125,19 @@ pub proof fn earliest_record_survives(directory: Directory, id: Id) {
   }
 }
 
+// This holds of every directory, so no chain of merges can get around a mark.
+pub proof fn marked_pair_is_apart(directory: Directory, a: Id, b: Id) {
+  claim if directory.is_marked(a, b) {
+    directory.is_marked(b, a)
+      and directory.look_up(a) is some(x)
+      and directory.look_up(b) is some(y)
+      and x.id != y.id
+  }
+}
+
+// Returns the root of id's group.
+fn Directory.group_of(self, id: Id) -> Size? { @groups.find(try @positions.get(id)) }
+
 fn Directory.survivor_of(self, position: Size) -> Size {
   require position < @profiles.size
 
@@ -116,6 +158,8 @@ pub fn Directory.add(edit self, profile: Profile) {
     }
   }
 
+  claim @has_marks_of(old self)
+
   if @positions.get(profile.id) is some(position) {
     if @profiles[position] != profile { fail Refusal.id_taken }
     return
@@ -127,24 +171,37 @@ pub fn Directory.add(edit self, profile: Profile) {
   @profiles.push(profile)
 }
 
-// Joins the groups of a and b.
+// Joins the groups of a and b, unless a mark stands between them.
 pub fn Directory.merge(edit self, a: Id, b: Id) -> Merge {
-  claim succeeds == ((old self).look_up(a) is not none and (old self).look_up(b) is not none)
+  claim if (old self).look_up(a) is none or (old self).look_up(b) is none {
+    fails :unknown_id
+  } else {
+    succeeds or (fails :kept_apart(mark) and (old self).is_lowest_between(mark, a, b))
+  }
+
+  claim if succeeds {
+    every mark: Mark { not (old self).stands_between(mark, a, b) }
+  }
+
+  claim @has_marks_of(old self)
   claim if fails or a == b or (old self).are_merged(a, b) { identical(self, old self) }
   claim every id: Id { @record(id) == (old self).record(id) }
   claim if succeeds { @look_up(a)?.id == result.survivor }
   claim if succeeds { result.accounts_for(old self, self) }
 
   // Everyone in the two groups gets the chosen survivor, and nobody else is affected.
-  claim if (old self).look_up(a) is some(x) and (old self).look_up(b) is some(y) {
+  claim if succeeds and (old self).look_up(a) is some(x) and (old self).look_up(b) is some(y) {
     every id: Id {
       was = (old self).look_up(id)
       @look_up(id) == if was == x or was == y { some(choose_survivor(x, y)) } else { was }
     }
   }
 
-  first = @survivor_of(@positions.get(a) else fail Refusal.unknown_id)
-  second = @survivor_of(@positions.get(b) else fail Refusal.unknown_id)
+  from = @group_of(a) else fail Refusal.unknown_id
+  to = @group_of(b) else fail Refusal.unknown_id
+  if @marks.lowest(from, to) is some(mark) { fail Refusal.kept_apart(mark) }
+
+  (first, second) = (@survivors[from], @survivors[to])
   survivor = choose_survivor(@profiles[first], @profiles[second]).id
   if first == second { return Merge { survivor, absorbed: [], absorbed_count: 0 } }
 
@@ -154,6 +211,7 @@ pub fn Directory.merge(edit self, a: Id, b: Id) -> Merge {
 
   root = @groups.union(winner, loser)
   @survivors[root] = winner
+  @marks.join(root, if root == from { to } else { from })
 
   spec before = old self
   proof count_by_positions(
@@ -187,10 +245,39 @@ fn Directory.list_group(self, survivor: Size) -> List<Id> {
   ids
 }
 
+// Marks a and b as different people, and returns whether that mark is new.
+pub fn Directory.keep_apart(edit self, a: Id, b: Id) -> Bool {
+  claim identical(self, Directory { ..old self, marks: @marks })
+  claim if fails { identical(self, old self) }
+  claim if @look_up(a) is none or @look_up(b) is none {
+    fails :unknown_id
+  } else if @are_merged(a, b) {
+    fails :same_person
+  } else {
+    succeeds and result == not (old self).is_marked(a, b)
+  }
+
+  claim if succeeds {
+    every x: Id, y: Id {
+      @is_marked(x, y) == ((old self).is_marked(x, y) or is_pair(x, y, a, b))
+    }
+  }
+
+  from = @group_of(a) else fail Refusal.unknown_id
+  to = @group_of(b) else fail Refusal.unknown_id
+  if from == to { fail Refusal.same_person }
+  @marks.add(from, to, Mark { near: a, far: b })
+}
+
+// Whether x and y are a and b, in either order.
+pub spec fn is_pair(x: Id, y: Id, a: Id, b: Id) -> Bool {
+  (x == a and y == b) or (x == b and y == a)
+}
+
 // ## Snapshots
 
 // A snapshot holds only the facts, so the layout in memory can change without a migration.
-pub type SnapshotRow = profile(Profile) | absorbed(id: Id, survivor: Id)
+pub type SnapshotRow = profile(Profile) | absorbed(id: Id, survivor: Id) | apart(Id, Id)
 
 pub SnapshotRow is Bytes
 
@@ -203,13 +290,19 @@ pub Directory is state_machine.InRows {
       survivor = @survivor_of(position)
       if survivor != position { save(:absorbed(profile.id, @profiles[survivor].id)) }
     }
+
+    // The marks come last, so that a load files each one once, under its final groups.
+    @marks.each(mark => save(:apart(mark.near, mark.far)))
   }
 
   fn restore(edit self, row: SnapshotRow) {
     match row {
       :profile(profile) => @add(profile) catch _ { panic("a snapshot has each identifier once") }
       :absorbed(id, survivor) => {
-        _ = @merge(id, survivor) catch _ { panic("a snapshot has its profiles first") }
+        _ = @merge(id, survivor) catch _ { panic("a snapshot merges known, unmarked groups") }
+      }
+      :apart(a, b) => {
+        _ = @keep_apart(a, b) catch _ { panic("a snapshot marks known, separate groups") }
       }
     }
   }

@@ -3,11 +3,12 @@
 import bytes { Bytes }
 import error
 import server/state_machine
-import ./directory { Directory, Merge, Refusal }
+import ./directory { Directory, is_pair, Merge, Refusal }
+import ./marks { Mark }
 import ./profile { choose_survivor, Id, Profile }
 
-pub type Command = add(Profile) | merge(Id, Id)
-pub type Answer = added | merged(Merge)
+pub type Command = add(Profile) | merge(Id, Id) | apart(Id, Id)
+pub type Answer = added | merged(Merge) | marked(is_new: Bool)
 
 Command is Bytes
 
@@ -49,6 +50,12 @@ fn execute(edit directory: Directory, command: Command) -> Answer {
     if before.are_merged(a, b) { directory.are_merged(a, b) }
   }
 
+  // No mark ends, and only APART of its pair makes one.
+  claim every x: Id, y: Id {
+    directory.is_marked(x, y)
+      == (before.is_marked(x, y) or (succeeds and command is :apart(a, b) and is_pair(x, y, a, b)))
+  }
+
   claim if command is :add(profile) {
     match before.record(profile.id) {
       none => succeeds and result is :added and is_addition(profile, before, directory)
@@ -61,14 +68,30 @@ fn execute(edit directory: Directory, command: Command) -> Answer {
 
   claim if command is :merge(a, b) {
     if before.look_up(a) is some(x) and before.look_up(b) is some(y) {
-      succeeds
-        and is_merge(x, y, before, directory)
-        and (x != y or identical(directory, before))
-        and result is :merged(merge)
-        and merge.survivor == choose_survivor(x, y).id
-        and merge.accounts_for(before, directory)
+      if every mark: Mark { not before.stands_between(mark, a, b) } {
+        succeeds
+          and is_merge(x, y, before, directory)
+          and (x != y or identical(directory, before))
+          and result is :merged(merge)
+          and merge.survivor == choose_survivor(x, y).id
+          and merge.accounts_for(before, directory)
+      } else {
+        fails :kept_apart(mark) and before.is_lowest_between(mark, a, b)
+      }
     } else {
       fails :unknown_id
+    }
+  }
+
+  claim if command is :apart(a, b) {
+    if before.look_up(a) is none or before.look_up(b) is none {
+      fails :unknown_id
+    } else if before.are_merged(a, b) {
+      fails :same_person
+    } else {
+      succeeds
+        and result == :marked(not before.is_marked(a, b))
+        and has_same_people(before, directory)
     }
   }
 
@@ -78,6 +101,7 @@ fn execute(edit directory: Directory, command: Command) -> Answer {
       :added
     }
     :merge(a, b) => :merged(directory.merge(a, b))
+    :apart(a, b) => :marked(directory.keep_apart(a, b))
   }
 }
 
@@ -98,6 +122,12 @@ spec fn is_merge(x: Profile, y: Profile, before: Directory, after: Directory) ->
     was = before.look_up(id)
     after.record(id) == before.record(id)
       and after.look_up(id) == if was == x or was == y { some(choose_survivor(x, y)) } else { was }
+  }
+}
+
+spec fn has_same_people(before: Directory, after: Directory) -> Bool {
+  every id: Id {
+    after.record(id) == before.record(id) and after.look_up(id) == before.look_up(id)
   }
 }
 

@@ -56,10 +56,17 @@ test "a snapshot that contradicts itself stops the load" {
     SnapshotRow.profile(Profile { ..ann, name: "Bo" }),
     :absorbed("7", "8"),
     :absorbed("8", "7"),
+    :absorbed("7", "9"),
+    :apart("7", "8"),
+    :apart("7", "7"),
   )
+
+  var restored = Directory.new()
+  restored.restore(:profile(ann))
+  restored.restore(:profile(Profile { ..ann, id: "9" }))
+  restored.restore(:apart("7", "9"))
   expect tasks.isolated(() => {
-    var restored = Directory.new()
-    restored.restore(:profile(ann))
-    restored.restore(bad_row)
+    var loading = copy restored
+    loading.restore(bad_row)
   }) fails tasks.StopReport { .. }
 }

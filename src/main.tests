@@ -441,6 +441,47 @@ test "a web page can't have a browser send commands" {
   })
 }
 
+// ## Keeping people apart
+
+// Sends each request in turn, and checks its reply.
+fn check_replies(connection: Str, exchanges: [(Str, Str)]) {
+  for (request, reply) in exchanges {
+    expect (request, send(connection, request)[..]) == (request, reply)
+  }
+}
+
+// R-10 is the father, and R-200 is the son.
+fn import_reeds() {
+  check_replies("import", [
+    ("ADD R-10 1968-06-10 John Reed", "OK"),
+    ("ADD R-200 1998-06-12 John Reed Jr", "OK"),
+    ("ADD D-5 2012-03-01 J. Reed", "OK"),
+    ("ADD E-7 2015-10-03 Johnny Reed", "OK"),
+  ])
+}
+
+test "a mark keeps two whole groups apart, also after each kind of restart" {
+  with_server(() => {
+    import_reeds()
+    check_replies("staff", [
+      ("APART R-10 R-200", "OK"),
+      ("MERGE D-5 R-10", "OK R-10"),
+      ("MERGE E-7 R-200", "OK R-200"),
+      ("MERGE D-5 E-7", "ERR kept_apart R-10 R-200"),
+      ("APART D-5 R-10", "ERR same_person"),
+    ])
+
+    power_loss()
+    start([])
+    expect send("from-log", "MERGE E-7 D-5") == "ERR kept_apart R-200 R-10"
+
+    send_sigterm()
+    start_build(1, [])
+    expect send("from-snapshot", "MERGE E-7 R-10") == "ERR kept_apart R-200 R-10"
+    expect send("from-snapshot", "LOOKUP E-7") == "OK R-200 1998-06-12 John Reed Jr"
+  })
+}
+
 // ## Races and failures
 
 type History = List<Call<Step, Text>>

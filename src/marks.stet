@@ -92,6 +92,17 @@ pub fn Marks.lowest(self, from: Size, to: Size) -> Mark? {
   (try (try @bundles.get(from)).get(to)).lowest()
 }
 
+// Visits each mark once, as one of its two groups sees it.
+pub fn Marks.each(self, visit: fn(Mark)) {
+  for from, row in @bundles {
+    for to, bundle in row {
+      if from < to {
+        for entry in bundle.keys.iter() { visit(mark_of(entry.key)) }
+      }
+    }
+  }
+}
+
 // Returns whether the mark is new.
 pub fn Marks.add(edit self, from: Size, to: Size, mark: Mark) -> Bool {
   require from != to

@@ -28,6 +28,10 @@ test "the lowest mark agrees with a search of all the pairs" (changes: List<Chan
         expect marks.lowest(from, to) == between.min().map(((a, b)) => mark(a, b))
       }
     }
+
+    var listed = List<Mark>()
+    marks.each(each => listed.extend([each, each.reversed()]))
+    expect listed.size == pairs.size and Set.of(listed) == Set.of(pairs.map(((a, b)) => mark(a, b)))
   }
 }
 

@@ -6,24 +6,39 @@
 pub type Number = Int where 7 <= it <= 12
 pub type Year = Int where 1990 <= it <= 1992
 
-pub type Step = add(Number, Year) | merge(Number, Number) | look_up(Number) | record(Number)
+pub type Step =
+  | add(Number, Year)
+  | merge(Number, Number)
+  | apart(Number, Number)
+  | look_up(Number)
+  | record(Number)
 
 pub fn Step.line(self) -> Text {
   match self {
     :add(id, year) => "ADD {id} {year}-06-01 Person {id}"
     :merge(a, b) => "MERGE {a} {b}"
+    :apart(a, b) => "APART {a} {b}"
     :look_up(id) => "LOOKUP {id}"
     :record(id) => "RECORD {id}"
   }
 }
 
-// Each group is a sorted list of (year, identifier), so its survivor comes first.
-pub type Model { groups: List<List<(Year, Number)>> = [] }
+// A sorted list of (year, identifier), so the survivor comes first.
+type Group = List<(Year, Number)>
+
+// `marks` has each pair in both orders.
+pub type Model { groups: List<Group> = [], marks: List<(Number, Number)> = [] }
 
 pub fn Model.new() -> Model { Model {} }
 
-fn Model.group_of(self, id: Number) -> List<(Year, Number)>? {
+fn Model.group_of(self, id: Number) -> Group? {
   @groups.first_where(group => group.any(record => record.1 == id))
+}
+
+// Returns the reply to a merge of two groups, if a mark is in the way.
+fn Model.refusal(self, first: Group, second: Group) -> Text? {
+  (x, y) = try @marks.filter(((x, y)) => @group_of(x) == first and @group_of(y) == second).min()
+  "ERR kept_apart {x} {y}"
 }
 
 pub fn Model.reply_to(edit self, step: Step) -> Text {
@@ -39,10 +54,17 @@ pub fn Model.reply_to(edit self, step: Step) -> Text {
     :merge(a, b) => {
       first = @group_of(a) else return "ERR unknown_id"
       second = @group_of(b) else return "ERR unknown_id"
+      if @refusal(first, second) is some(reply) { return reply }
       joined = Set.of(first + second).keys().sorted()
       @groups.retain(group => group != first and group != second)
       @groups.push(joined)
       "OK {joined[0].1}"
+    }
+    :apart(a, b) => {
+      if @group_of(a) is none or @group_of(b) is none { return "ERR unknown_id" }
+      if @group_of(a) == @group_of(b) { return "ERR same_person" }
+      @marks = Set.of(@marks + [(a, b), (b, a)]).keys().sorted()
+      "OK"
     }
     :look_up(id) => {
       group = @group_of(id) else return "ERR unknown_id"
@@ -62,6 +84,7 @@ pub fn Model.reply_to(edit self, step: Step) -> Text {
 pub fn Model.log_line(self, step: Step) -> Text? {
   :merge(a, b) = step else return none
   groups = [try @group_of(a), try @group_of(b)].sorted()
+  if @refusal(groups[0], groups[1]) is not none { return none }
   survivor = groups[0][0].1
   if groups[0] == groups[1] {
     return "info: already merged survivor=\"{survivor}\" absorbed=\"\" absorbed_count=0"

@@ -15,7 +15,10 @@ pub fn parse(line: [u8]) -> Request {
   claim never panics
   claim if succeeds { spells(line.words_n(4), result) }
   claim if line.words_n(4) is ["LOOKUP" | "RECORD", id] and is_id_word(id) { succeeds }
-  claim if line.words_n(4) is ["MERGE", a, b] and is_id_word(a) and is_id_word(b) { succeeds }
+  claim if line.words_n(4) is ["MERGE" | "APART", a, b] and is_id_word(a) and is_id_word(b) {
+    succeeds
+  }
+
   claim if line.words_n(4) is ["ADD", id, date, name] and name.trim().utf8() is some(text) {
     succeeds
       == (is_id_word(id) and time.parsed_date(date) is not none and Name.of(text) is not none)
@@ -24,9 +27,10 @@ pub fn parse(line: [u8]) -> Request {
   match line.words_n(4) {
     ["ADD", id, date, name] => :execute(:add(parse_profile(id, date, name)))
     ["MERGE", a, b] => :execute(:merge(parse_id(a), parse_id(b)))
+    ["APART", a, b] => :execute(:apart(parse_id(a), parse_id(b)))
     ["LOOKUP", id] => :look_up(:look_up(parse_id(id)))
     ["RECORD", id] => :look_up(:record(parse_id(id)))
-    ["ADD" | "MERGE" | "LOOKUP" | "RECORD", ..] => fail BadLine.bad_arguments
+    ["ADD" | "MERGE" | "APART" | "LOOKUP" | "RECORD", ..] => fail BadLine.bad_arguments
     else => fail BadLine.bad_command
   }
 }
@@ -41,6 +45,7 @@ spec fn spells(words: [[u8]], request: Request) -> Bool {
         and name.trim() == profile.name.bytes
     }
     :execute(:merge(a, b)) => words is ["MERGE", x, y] and x == a.bytes and y == b.bytes
+    :execute(:apart(a, b)) => words is ["APART", x, y] and x == a.bytes and y == b.bytes
     :look_up(:look_up(id)) => words is ["LOOKUP", word] and word == id.bytes
     :look_up(:record(id)) => words is ["RECORD", word] and word == id.bytes
   }
@@ -79,6 +84,10 @@ pub fn format_reply(reply: Reply) -> Text {
     result.bytes == "OK " + found.id + " " + time.date_text(found.recorded) + " " + found.name
   }
 
+  claim if reply is :refused(:kept_apart(mark)) | :looked_up(:refused(:kept_apart(mark))) {
+    result == "ERR kept_apart " + mark.near + " " + mark.far
+  }
+
   // A client stops trying once it's told "OK", and takes "unavailable" to mean that nothing
   // changed.
   claim result.starts_with("OK") == (reply is :answered(_) | :looked_up(:profile(_)))
@@ -86,11 +95,20 @@ pub fn format_reply(reply: Reply) -> Text {
 
   proof if reply is :looked_up(:profile(found)) { name_is_one_line(found.name) }
   match reply {
-    :answered(:added) => "OK"
+    :answered(:added | :marked(_)) => "OK"
     :answered(:merged(merge)) => "OK {merge.survivor}"
     :looked_up(:profile(profile)) => "OK {profile.id} {profile.recorded} {profile.name}"
-    :refused(reason) | :looked_up(:refused(reason)) => "ERR {reason.name}"
+    :refused(reason) | :looked_up(:refused(reason)) => format_refusal(reason)
     :failed(failure) => if failure.had_no_effect() { "ERR unavailable" } else { "ERR unconfirmed" }
+  }
+}
+
+fn format_refusal(reason: Refusal) -> Text {
+  match reason {
+    :id_taken => "ERR id_taken"
+    :unknown_id => "ERR unknown_id"
+    :same_person => "ERR same_person"
+    :kept_apart(mark) => "ERR kept_apart {mark.near} {mark.far}"
   }
 }
 
