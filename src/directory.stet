@@ -269,6 +269,24 @@ pub fn Directory.keep_apart(edit self, a: Id, b: Id) -> Bool {
   @marks.add(from, to, Mark { near: a, far: b })
 }
 
+// Withdraws the mark on exactly a and b, and returns whether there was one.
+pub fn Directory.release(edit self, a: Id, b: Id) -> Bool {
+  claim identical(self, Directory { ..old self, marks: @marks })
+  claim if @look_up(a) is none or @look_up(b) is none {
+    fails :unknown_id and identical(self, old self)
+  } else {
+    succeeds and result == (old self).is_marked(a, b)
+  }
+
+  claim every x: Id, y: Id {
+    @is_marked(x, y) == ((old self).is_marked(x, y) and not is_pair(x, y, a, b))
+  }
+
+  from = @group_of(a) else fail Refusal.unknown_id
+  to = @group_of(b) else fail Refusal.unknown_id
+  @marks.remove(from, to, Mark { near: a, far: b })
+}
+
 // Whether x and y are a and b, in either order.
 pub spec fn is_pair(x: Id, y: Id, a: Id, b: Id) -> Bool {
   (x == a and y == b) or (x == b and y == a)

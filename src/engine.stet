@@ -7,8 +7,8 @@ import ./directory { Directory, is_pair, Merge, Refusal }
 import ./marks { Mark }
 import ./profile { choose_survivor, Id, Profile }
 
-pub type Command = add(Profile) | merge(Id, Id) | apart(Id, Id)
-pub type Answer = added | merged(Merge) | marked(is_new: Bool)
+pub type Command = add(Profile) | merge(Id, Id) | apart(Id, Id) | release(Id, Id)
+pub type Answer = added | merged(Merge) | marked(is_new: Bool) | released(was_marked: Bool)
 
 Command is Bytes
 
@@ -50,10 +50,13 @@ fn execute(edit directory: Directory, command: Command) -> Answer {
     if before.are_merged(a, b) { directory.are_merged(a, b) }
   }
 
-  // No mark ends, and only APART of its pair makes one.
+  // Only APART of its pair makes a mark, and only RELEASE of that pair ends it.
   claim every x: Id, y: Id {
-    directory.is_marked(x, y)
-      == (before.is_marked(x, y) or (succeeds and command is :apart(a, b) and is_pair(x, y, a, b)))
+    directory.is_marked(x, y) == match command {
+      :apart(a, b) if is_pair(x, y, a, b) => succeeds
+      :release(a, b) if is_pair(x, y, a, b) => false
+      else => before.is_marked(x, y)
+    }
   }
 
   claim if command is :add(profile) {
@@ -95,6 +98,16 @@ fn execute(edit directory: Directory, command: Command) -> Answer {
     }
   }
 
+  claim if command is :release(a, b) {
+    if before.look_up(a) is none or before.look_up(b) is none {
+      fails :unknown_id
+    } else {
+      succeeds
+        and result == :released(before.is_marked(a, b))
+        and has_same_people(before, directory)
+    }
+  }
+
   match command {
     :add(profile) => {
       directory.add(profile)
@@ -102,6 +115,7 @@ fn execute(edit directory: Directory, command: Command) -> Answer {
     }
     :merge(a, b) => :merged(directory.merge(a, b))
     :apart(a, b) => :marked(directory.keep_apart(a, b))
+    :release(a, b) => :released(directory.release(a, b))
   }
 }
 

@@ -482,6 +482,30 @@ test "a mark keeps two whole groups apart, also after each kind of restart" {
   })
 }
 
+test "a release ends just the mark on its pair, and merges nothing" {
+  with_server(() => {
+    import_reeds()
+    check_replies("staff", [
+      ("MERGE D-5 R-10", "OK R-10"),
+      ("APART D-5 R-200", "OK"),
+      ("APART R-10 R-200", "OK"),
+      ("RELEASE D-5 R-10", "OK"),
+      ("RELEASE D-5 D-5", "OK"),
+      ("MERGE R-10 R-200", "ERR kept_apart D-5 R-200"),
+      ("RELEASE R-200 D-5", "OK"),
+    ])
+
+    power_loss()
+    start([])
+    check_replies("later", [
+      ("MERGE D-5 R-200", "ERR kept_apart R-10 R-200"),
+      ("RELEASE R-10 R-200", "OK"),
+      ("LOOKUP R-200", "OK R-200 1998-06-12 John Reed Jr"),
+      ("MERGE D-5 R-200", "OK R-10"),
+    ])
+  })
+}
+
 // ## Races and failures
 
 type History = List<Call<Step, Text>>

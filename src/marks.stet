@@ -39,6 +39,14 @@ fn Bundle.add(edit self, mark: Mark) -> Bool {
   @keys.put(mark.key(), ()) is none
 }
 
+// Returns whether the mark was there.
+fn Bundle.remove(edit self, mark: Mark) -> Bool {
+  claim result == (old self).has(mark)
+  claim every each: Mark { @has(each) == (each != mark and (old self).has(each)) }
+
+  @keys.remove(mark.key()) is not none
+}
+
 fn Bundle.lowest(self) -> Mark? {
   claim if result is some(mark) { @has(mark) }
   claim every each: Mark {
@@ -69,6 +77,22 @@ spec fn holds(bundles: Bundles, from: Size, to: Size, mark: Mark) -> Bool {
 // Returns the bundle from one group to another, which is added if there's none.
 fn bundle_for(edit bundles: Bundles, from: Size, to: Size) -> edit Bundle {
   bundles.get_or_insert(from, Map()).get_or_insert(to, Bundle {})
+}
+
+// Removes a mark as one group sees it, along with whatever that leaves empty.
+fn unfile(edit bundles: Bundles, from: Size, to: Size, mark: Mark) -> Bool {
+  claim result == holds(old bundles, from, to, mark)
+  claim every g: Size, h: Size, each: Mark {
+    holds(bundles, g, h, each)
+      == (holds(old bundles, g, h, each) and not (g == from and h == to and each == mark))
+  }
+
+  edit row = bundles.get(from) else return false
+  edit bundle = row.get(to) else return false
+  was_there = bundle.remove(mark)
+  if bundle.keys.first() is none { row.swap_remove(to) }
+  if row.is_empty() { bundles.swap_remove(from) }
+  was_there
 }
 
 pub type Marks { bundles: Bundles = Map() }
@@ -113,6 +137,18 @@ pub fn Marks.add(edit self, from: Size, to: Size, mark: Mark) -> Bool {
 
   _ = bundle_for(edit @bundles, to, from).add(mark.reversed())
   bundle_for(edit @bundles, from, to).add(mark)
+}
+
+// Returns whether the mark was there.
+pub fn Marks.remove(edit self, from: Size, to: Size, mark: Mark) -> Bool {
+  claim result == (old self).has(from, to, mark)
+  claim every g: Size, h: Size, each: Mark {
+    @has(g, h, each) == ((old self).has(g, h, each) and not is_same(g, h, each, from, to, mark))
+  }
+
+  was_there = unfile(edit @bundles, from, to, mark)
+  _ = unfile(edit @bundles, to, from, mark.reversed())
+  was_there
 }
 
 // Whether the first three name the same mark as the last three, as either group sees it.

@@ -1,7 +1,7 @@
 const count = 6
 
 type Number = Int where 0 <= it < count
-type Change = add(Number, Number) | join(Number, Number)
+type Change = add(Number, Number) | remove(Number, Number) | join(Number, Number)
 
 // These are in the order of identifiers, which isn't that of texts.
 const ids: List<Id> = ["9", "z", "10", "R-9", "zed", "anna"]
@@ -15,6 +15,10 @@ test "the lowest mark agrees with a search of all the pairs" (changes: List<Chan
       :add(a, b) => if groups[a] != groups[b] {
         expect marks.add(groups[a], groups[b], mark(a, b)) == not pairs.has((a, b))
         pairs.extend([(a, b), (b, a)])
+      }
+      :remove(a, b) => {
+        expect marks.remove(groups[a], groups[b], mark(a, b)) == pairs.has((a, b))
+        pairs.retain(pair => pair != (a, b) and pair != (b, a))
       }
       :join(a, b) => if groups[a] != groups[b] and marks.lowest(groups[a], groups[b]) is none {
         marks.join(groups[a], groups[b])
@@ -33,6 +37,10 @@ test "the lowest mark agrees with a search of all the pairs" (changes: List<Chan
     marks.each(each => listed.extend([each, each.reversed()]))
     expect listed.size == pairs.size and Set.of(listed) == Set.of(pairs.map(((a, b)) => mark(a, b)))
   }
+
+  // Marks that have ended leave nothing behind.
+  for (a, b) in pairs { _ = marks.remove(groups[a], groups[b], mark(a, b)) }
+  expect marks.bundles.is_empty()
 }
 
 test "two groups may each see a different mark as the lowest" {

@@ -10,6 +10,7 @@ pub type Step =
   | add(Number, Year)
   | merge(Number, Number)
   | apart(Number, Number)
+  | release(Number, Number)
   | look_up(Number)
   | record(Number)
 
@@ -18,6 +19,7 @@ pub fn Step.line(self) -> Text {
     :add(id, year) => "ADD {id} {year}-06-01 Person {id}"
     :merge(a, b) => "MERGE {a} {b}"
     :apart(a, b) => "APART {a} {b}"
+    :release(a, b) => "RELEASE {a} {b}"
     :look_up(id) => "LOOKUP {id}"
     :record(id) => "RECORD {id}"
   }
@@ -64,6 +66,11 @@ pub fn Model.reply_to(edit self, step: Step) -> Text {
       if @group_of(a) is none or @group_of(b) is none { return "ERR unknown_id" }
       if @group_of(a) == @group_of(b) { return "ERR same_person" }
       @marks = Set.of(@marks + [(a, b), (b, a)]).keys().sorted()
+      "OK"
+    }
+    :release(a, b) => {
+      if @group_of(a) is none or @group_of(b) is none { return "ERR unknown_id" }
+      @marks.retain(mark => mark != (a, b) and mark != (b, a))
       "OK"
     }
     :look_up(id) => {

@@ -15,7 +15,9 @@ pub fn parse(line: [u8]) -> Request {
   claim never panics
   claim if succeeds { spells(line.words_n(4), result) }
   claim if line.words_n(4) is ["LOOKUP" | "RECORD", id] and is_id_word(id) { succeeds }
-  claim if line.words_n(4) is ["MERGE" | "APART", a, b] and is_id_word(a) and is_id_word(b) {
+  claim if line.words_n(4) is ["MERGE" | "APART" | "RELEASE", a, b]
+      and is_id_word(a)
+      and is_id_word(b) {
     succeeds
   }
 
@@ -28,9 +30,10 @@ pub fn parse(line: [u8]) -> Request {
     ["ADD", id, date, name] => :execute(:add(parse_profile(id, date, name)))
     ["MERGE", a, b] => :execute(:merge(parse_id(a), parse_id(b)))
     ["APART", a, b] => :execute(:apart(parse_id(a), parse_id(b)))
+    ["RELEASE", a, b] => :execute(:release(parse_id(a), parse_id(b)))
     ["LOOKUP", id] => :look_up(:look_up(parse_id(id)))
     ["RECORD", id] => :look_up(:record(parse_id(id)))
-    ["ADD" | "MERGE" | "APART" | "LOOKUP" | "RECORD", ..] => fail BadLine.bad_arguments
+    ["ADD" | "MERGE" | "APART" | "RELEASE" | "LOOKUP" | "RECORD", ..] => fail BadLine.bad_arguments
     else => fail BadLine.bad_command
   }
 }
@@ -46,6 +49,7 @@ spec fn spells(words: [[u8]], request: Request) -> Bool {
     }
     :execute(:merge(a, b)) => words is ["MERGE", x, y] and x == a.bytes and y == b.bytes
     :execute(:apart(a, b)) => words is ["APART", x, y] and x == a.bytes and y == b.bytes
+    :execute(:release(a, b)) => words is ["RELEASE", x, y] and x == a.bytes and y == b.bytes
     :look_up(:look_up(id)) => words is ["LOOKUP", word] and word == id.bytes
     :look_up(:record(id)) => words is ["RECORD", word] and word == id.bytes
   }
@@ -95,7 +99,7 @@ pub fn format_reply(reply: Reply) -> Text {
 
   proof if reply is :looked_up(:profile(found)) { name_is_one_line(found.name) }
   match reply {
-    :answered(:added | :marked(_)) => "OK"
+    :answered(:added | :marked(_) | :released(_)) => "OK"
     :answered(:merged(merge)) => "OK {merge.survivor}"
     :looked_up(:profile(profile)) => "OK {profile.id} {profile.recorded} {profile.name}"
     :refused(reason) | :looked_up(:refused(reason)) => format_refusal(reason)

@@ -106,7 +106,7 @@ fn log_outcome(request: Request, reply: Reply, edit warnings: Warnings) {
         logging.warn("request failed", [("error", "{failure}")])
       }
     }
-    :answered(:added | :marked(_)) | :refused(_) | :looked_up(_) => {}
+    :answered(:added | :marked(_) | :released(_)) | :refused(_) | :looked_up(_) => {}
   }
 }
 
