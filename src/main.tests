@@ -215,6 +215,13 @@ fn merge_lines(since: scenarios.Checkpoint) -> List<Text> {
   since.log_lines().filter(line => line.contains("merge"))
 }
 
+// All that's logged about requests, as against the server's starting and stopping.
+fn request_lines(since: scenarios.Checkpoint) -> List<Text> {
+  since.log_lines().filter(line => {
+    ["merge", "apart", "mark", "release", "request"].any(word => line.contains(word))
+  })
+}
+
 test "each merge is logged once, with the survivor and the identifiers that it absorbed" {
   with_server(() => {
     import_profiles()
@@ -242,6 +249,7 @@ fn absorbed_ids(line: Str) -> List<Text> { field(line, "absorbed").words().map(i
 
 // Sorts the absorbed identifiers after the first, as the model does.
 fn in_model_order(line: Str) -> Text {
+  if not line.contains(" absorbed=") { return line }
   var ids = absorbed_ids(line)
   if ids.is_empty() { return line }
   ids[1..].sort()
@@ -271,7 +279,7 @@ test "the log and the replies agree with the model" (years: [Year; 5], rounds: [
         start([])
       }
 
-      expect merge_lines(since).map(line => in_model_order(line)) == expected_log
+      expect request_lines(since).map(line => in_model_order(line)) == expected_log
     }
   })
 }
@@ -503,6 +511,45 @@ test "a release ends just the mark on its pair, and merges nothing" {
       ("LOOKUP R-200", "OK R-200 1998-06-12 John Reed Jr"),
       ("MERGE D-5 R-200", "OK R-10"),
     ])
+  })
+}
+
+test "a mark or a release is logged only if it changed something, and a refused merge isn't" {
+  with_server(() => {
+    import_reeds()
+    since = checkpoint()
+    _ = send_all("staff", [
+      "APART R-200 R-10",
+      "APART R-10 R-200",
+      "APART E-7 E-7",
+      "MERGE R-10 R-200",
+      "RELEASE D-5 R-10",
+      "RELEASE R-10 R-200",
+      "RELEASE R-10 R-200",
+    ])
+
+    expect since.log_lines()
+      == [`info: kept apart a="R-200" b="R-10"`, `info: released a="R-10" b="R-200"`]
+  })
+}
+
+test "a mark or a release that's unconfirmed is logged with its identifiers" {
+  with_server(() => {
+    import_reeds()
+    expect send("staff", "APART D-5 E-7") == "OK"
+    since = checkpoint()
+    set_disk_fault(:error)
+    changes: List<Text> = ["APART R-10 R-200", "RELEASE D-5 E-7"]
+    expect send_all("staff", changes) == ["ERR unconfirmed", "ERR unconfirmed"]
+
+    set_disk_fault(:ok)
+    wait(10s)
+    expect send_all("staff", changes) == ["OK", "OK"]
+    cause = "error=the command may or may not have been saved"
+    expect request_lines(since) == [
+      "warn: unconfirmed mark a=\"R-10\" b=\"R-200\" {cause}",
+      "warn: unconfirmed release a=\"D-5\" b=\"E-7\" {cause}",
+    ]
   })
 }
 

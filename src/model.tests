@@ -89,6 +89,12 @@ pub fn Model.reply_to(edit self, step: Step) -> Text {
 // The line that the step would add to the log, if it were taken now. The absorbed identifiers after
 // the first may come in any order, so they're sorted as text.
 pub fn Model.log_line(self, step: Step) -> Text? {
+  if step is :apart(a, b) and (try @group_of(a)) != (try @group_of(b)) and not @marks.has((a, b)) {
+    return "info: kept apart a=\"{a}\" b=\"{b}\""
+  }
+
+  if step is :release(a, b) and @marks.has((a, b)) { return "info: released a=\"{a}\" b=\"{b}\"" }
+
   :merge(a, b) = step else return none
   groups = [try @group_of(a), try @group_of(b)].sorted()
   if @refusal(groups[0], groups[1]) is not none { return none }

@@ -1,10 +1,12 @@
 // Handles one connection: it reads requests, passes them to the engine, and replies in order.
+import error
 import logging
 import net
 import server/config
 import server/listener
 import server/state_machine
 import ./engine { Engine }
+import ./profile { Id }
 import ./protocol { BadLine, Reply, Request }
 
 const max_line_size = 1_024
@@ -92,6 +94,11 @@ fn log_outcome(request: Request, reply: Reply, edit warnings: Warnings) {
     failure.had_no_effect() or logging.warn called
   }
 
+  // Nothing is logged for a refusal, for a query that's answered, or for a mark that didn't change.
+  claim if reply is :refused(_) | :looked_up(_) | :answered(:marked(false) | :released(false)) {
+    logging.log never called and logging.warn never called
+  }
+
   match reply {
     :answered(:merged(merge)) => logging.log(
       :info,
@@ -99,15 +106,35 @@ fn log_outcome(request: Request, reply: Reply, edit warnings: Warnings) {
       fields: [("survivor", "{merge.survivor}"), ("absorbed", "{merge.absorbed.join(" ")}")],
       numbers: [("absorbed_count", merge.absorbed_count)],
     )
+    :answered(:marked(is_new)) => if is_new and request is :execute(:apart(a, b)) {
+      logging.log(:info, "kept apart", fields: [("a", "{a}"), ("b", "{b}")])
+    }
+    :answered(:released(was_marked)) => if was_marked and request is :execute(:release(a, b)) {
+      logging.log(:info, "released", fields: [("a", "{a}"), ("b", "{b}")])
+    }
     :failed(failure) => {
-      if request is :execute(:merge(a, b)) and not failure.had_no_effect() {
-        logging.warn("unconfirmed merge", [("a", "{a}"), ("b", "{b}"), ("error", "{failure}")])
-      } else if not failure.had_no_effect() or warnings.admit("{failure}", Clock.monotonic()) {
+      if not failure.had_no_effect() {
+        log_unconfirmed(request, failure)
+      } else if warnings.admit("{failure}", Clock.monotonic()) {
         logging.warn("request failed", [("error", "{failure}")])
       }
     }
-    :answered(:added | :marked(_) | :released(_)) | :refused(_) | :looked_up(_) => {}
+    :answered(:added) | :refused(_) | :looked_up(_) => {}
   }
+}
+
+// If the change did take effect, sending it again finds nothing to do, so this is its only line.
+fn log_unconfirmed(request: Request, failure: error.Error) {
+  match request {
+    :execute(:merge(a, b)) => warn_of_pair("unconfirmed merge", a, b, failure)
+    :execute(:apart(a, b)) => warn_of_pair("unconfirmed mark", a, b, failure)
+    :execute(:release(a, b)) => warn_of_pair("unconfirmed release", a, b, failure)
+    :execute(:add(_)) | :look_up(_) => logging.warn("request failed", [("error", "{failure}")])
+  }
+}
+
+fn warn_of_pair(message: LogLine, a: Id, b: Id, failure: error.Error) {
+  logging.warn(message, [("a", "{a}"), ("b", "{b}"), ("error", "{failure}")])
 }
 
 // The listener calls this whenever a connection ends, unless handle_connection returned normally.
