@@ -83,6 +83,9 @@ pub data Merge {
   absorbed_count: Size,
 }
 
+// What a merge would do.
+pub data Preview { survivor: Id, absorbed_count: Size }
+
 // Whether this is a true account of the identifiers that got a new survivor between `before` and
 // `after`. The 15 is the one in NOTES.md, so that a slip in `max_listed` can't change both.
 pub spec fn Merge.accounts_for(self, before: Directory, after: Directory) -> Bool {
@@ -171,6 +174,24 @@ pub fn Directory.add(edit self, profile: Profile) {
   @profiles.push(profile)
 }
 
+// Decides a merge, for both `preview` and `merge`. Returns the positions of the two groups'
+// survivors, beginning with the one that wins.
+fn Directory.plan_merge(self, a: Id, b: Id) -> (Size, Size) {
+  from = @group_of(a) else fail Refusal.unknown_id
+  to = @group_of(b) else fail Refusal.unknown_id
+  if @marks.lowest(from, to) is some(mark) { fail Refusal.kept_apart(mark) }
+
+  (first, second) = (@survivors[from], @survivors[to])
+  survivor = choose_survivor(@profiles[first], @profiles[second]).id
+  if survivor == @profiles[first].id { (first, second) } else { (second, first) }
+}
+
+pub fn Directory.preview(self, a: Id, b: Id) -> Preview {
+  (winner, loser) = @plan_merge(a, b)
+  absorbed_count = if winner == loser { 0 } else { @groups.members(loser).size }
+  Preview { survivor: @profiles[winner].id, absorbed_count }
+}
+
 // Joins the groups of a and b, unless a mark stands between them.
 pub fn Directory.merge(edit self, a: Id, b: Id) -> Merge {
   claim if (old self).look_up(a) is none or (old self).look_up(b) is none {
@@ -197,21 +218,17 @@ pub fn Directory.merge(edit self, a: Id, b: Id) -> Merge {
     }
   }
 
-  from = @group_of(a) else fail Refusal.unknown_id
-  to = @group_of(b) else fail Refusal.unknown_id
-  if @marks.lowest(from, to) is some(mark) { fail Refusal.kept_apart(mark) }
+  (winner, loser) = @plan_merge(a, b)
+  survivor = @profiles[winner].id
+  if winner == loser { return Merge { survivor, absorbed: [], absorbed_count: 0 } }
 
-  (first, second) = (@survivors[from], @survivors[to])
-  survivor = choose_survivor(@profiles[first], @profiles[second]).id
-  if first == second { return Merge { survivor, absorbed: [], absorbed_count: 0 } }
-
-  (winner, loser) = if survivor == @profiles[first].id { (first, second) } else { (second, first) }
   absorbed = @list_group(loser)
   absorbed_count = @groups.members(loser).size
 
+  roots = (@groups.find(winner), @groups.find(loser))
   root = @groups.union(winner, loser)
   @survivors[root] = winner
-  @marks.join(root, if root == from { to } else { from })
+  @marks.join(root, if root == roots.0 { roots.1 } else { roots.0 })
 
   spec before = old self
   proof count_by_positions(

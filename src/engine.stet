@@ -3,7 +3,7 @@
 import bytes { Bytes }
 import error
 import server/state_machine
-import ./directory { Directory, is_pair, Merge, Refusal }
+import ./directory { Directory, is_pair, Merge, Preview, Refusal }
 import ./marks { Mark }
 import ./profile { choose_survivor, Id, Profile }
 
@@ -12,8 +12,8 @@ pub type Answer = added | merged(Merge) | marked(is_new: Bool) | released(was_ma
 
 Command is Bytes
 
-pub type Query = look_up(Id) | record(Id)
-pub type Finding = profile(Profile) | refused(Refusal)
+pub type Query = look_up(Id) | record(Id) | preview(Id, Id)
+pub type Finding = profile(Profile) | preview(Preview) | refused(Refusal)
 
 pub shared port Engine = state_machine.Machine<Directory, Command, Query, Answer, Refusal, Finding>
 
@@ -86,6 +86,20 @@ fn execute(edit directory: Directory, command: Command) -> Answer {
     }
   }
 
+  // A preview tells the truth.
+  claim if command is :merge(a, b) {
+    match look_up(before, :preview(a, b)) {
+      :preview(preview) => {
+        succeeds
+          and result is :merged(merge)
+          and merge.survivor == preview.survivor
+          and merge.absorbed_count == preview.absorbed_count
+      }
+      :refused(foreseen) => fails reason and reason == foreseen
+      else => false
+    }
+  }
+
   claim if command is :apart(a, b) {
     if before.look_up(a) is none or before.look_up(b) is none {
       fails :unknown_id
@@ -153,6 +167,7 @@ fn look_up(directory: Directory, query: Query) -> Finding {
   match query {
     :look_up(id) => :profile(directory.look_up(id) else return :refused(:unknown_id))
     :record(id) => :profile(directory.record(id) else return :refused(:unknown_id))
+    :preview(a, b) => :preview(directory.preview(a, b) catch reason { return :refused(reason) })
   }
 }
 

@@ -32,7 +32,8 @@ test "every reply agrees with the model, across snapshots" (years: [Year; 4], ev
     }
 
     for id in 7..=12 {
-      for step in [Step.look_up(id), :record(id)] {
+      previews = List.filled_by(6, i => Step.preview(id, 7 + i))
+      for step in previews + [:look_up(id), :record(id)] {
         expect reply_to(edit directory, step) == model.reply_to(step)
       }
     }

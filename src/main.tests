@@ -553,6 +553,23 @@ test "a mark or a release that's unconfirmed is logged with its identifiers" {
   })
 }
 
+test "a preview counts the group that loses, even if it's the larger, and changes nothing" {
+  with_server(() => {
+    import_reeds()
+    check_replies("staff", [("MERGE D-5 E-7", "OK D-5"), ("APART R-200 E-7", "OK")])
+    since = checkpoint()
+    check_replies("staff", [
+      ("PREVIEW E-7 R-10", "OK R-10 2"),
+      ("PREVIEW E-7 E-7", "OK D-5 0"),
+      ("PREVIEW D-5 R-200", "ERR kept_apart E-7 R-200"),
+      ("PREVIEW X-1 X-1", "ERR unknown_id"),
+      ("LOOKUP E-7", "OK D-5 2012-03-01 J. Reed"),
+    ])
+
+    expect since.log_lines() == []
+  })
+}
+
 // ## Races and failures
 
 type History = List<Call<Step, Text>>

@@ -13,6 +13,7 @@ pub type Step =
   | release(Number, Number)
   | look_up(Number)
   | record(Number)
+  | preview(Number, Number)
 
 pub fn Step.line(self) -> Text {
   match self {
@@ -22,6 +23,7 @@ pub fn Step.line(self) -> Text {
     :release(a, b) => "RELEASE {a} {b}"
     :look_up(id) => "LOOKUP {id}"
     :record(id) => "RECORD {id}"
+    :preview(a, b) => "PREVIEW {a} {b}"
   }
 }
 
@@ -82,6 +84,13 @@ pub fn Model.reply_to(edit self, step: Step) -> Text {
       group = @group_of(id) else return "ERR unknown_id"
       (year, _) = group.first_where(record => record.1 == id) else panic("it's in its own group")
       "OK {id} {year}-06-01 Person {id}"
+    }
+    :preview(a, b) => {
+      var merged = copy self
+      reply = merged.reply_to(:merge(a, b))
+      if reply.starts_with("ERR") { return reply }
+      absorbed = @groups.filter(group => not merged.groups.any(each => each[0] == group[0]))
+      "{reply} {absorbed.sum(group => group.size)}"
     }
   }
 }

@@ -15,7 +15,7 @@ pub fn parse(line: [u8]) -> Request {
   claim never panics
   claim if succeeds { spells(line.words_n(4), result) }
   claim if line.words_n(4) is ["LOOKUP" | "RECORD", id] and is_id_word(id) { succeeds }
-  claim if line.words_n(4) is ["MERGE" | "APART" | "RELEASE", a, b]
+  claim if line.words_n(4) is ["MERGE" | "APART" | "RELEASE" | "PREVIEW", a, b]
       and is_id_word(a)
       and is_id_word(b) {
     succeeds
@@ -33,7 +33,9 @@ pub fn parse(line: [u8]) -> Request {
     ["RELEASE", a, b] => :execute(:release(parse_id(a), parse_id(b)))
     ["LOOKUP", id] => :look_up(:look_up(parse_id(id)))
     ["RECORD", id] => :look_up(:record(parse_id(id)))
-    ["ADD" | "MERGE" | "APART" | "RELEASE" | "LOOKUP" | "RECORD", ..] => fail BadLine.bad_arguments
+    ["PREVIEW", a, b] => :look_up(:preview(parse_id(a), parse_id(b)))
+    ["ADD" | "MERGE" | "APART" | "RELEASE" | "LOOKUP" | "RECORD" | "PREVIEW", ..] =>
+      fail BadLine.bad_arguments
     else => fail BadLine.bad_command
   }
 }
@@ -52,6 +54,7 @@ spec fn spells(words: [[u8]], request: Request) -> Bool {
     :execute(:release(a, b)) => words is ["RELEASE", x, y] and x == a.bytes and y == b.bytes
     :look_up(:look_up(id)) => words is ["LOOKUP", word] and word == id.bytes
     :look_up(:record(id)) => words is ["RECORD", word] and word == id.bytes
+    :look_up(:preview(a, b)) => words is ["PREVIEW", x, y] and x == a.bytes and y == b.bytes
   }
 }
 
@@ -88,13 +91,17 @@ pub fn format_reply(reply: Reply) -> Text {
     result.bytes == "OK " + found.id + " " + time.date_text(found.recorded) + " " + found.name
   }
 
+  claim if reply is :looked_up(:preview(preview)) {
+    result == "OK {preview.survivor} {preview.absorbed_count}"
+  }
+
   claim if reply is :refused(:kept_apart(mark)) | :looked_up(:refused(:kept_apart(mark))) {
     result == "ERR kept_apart " + mark.near + " " + mark.far
   }
 
   // A client stops trying once it's told "OK", and takes "unavailable" to mean that nothing
   // changed.
-  claim result.starts_with("OK") == (reply is :answered(_) | :looked_up(:profile(_)))
+  claim result.starts_with("OK") == (reply is :answered(_) | :looked_up(:profile(_) | :preview(_)))
   claim if result == "ERR unavailable" { reply is :failed(failure) and failure.had_no_effect() }
 
   proof if reply is :looked_up(:profile(found)) { name_is_one_line(found.name) }
@@ -102,6 +109,7 @@ pub fn format_reply(reply: Reply) -> Text {
     :answered(:added | :marked(_) | :released(_)) => "OK"
     :answered(:merged(merge)) => "OK {merge.survivor}"
     :looked_up(:profile(profile)) => "OK {profile.id} {profile.recorded} {profile.name}"
+    :looked_up(:preview(preview)) => "OK {preview.survivor} {preview.absorbed_count}"
     :refused(reason) | :looked_up(:refused(reason)) => format_refusal(reason)
     :failed(failure) => if failure.had_no_effect() { "ERR unavailable" } else { "ERR unconfirmed" }
   }

@@ -17,6 +17,7 @@ expect parse("MERGE 7") fails :bad_arguments
 expect parse("MERGE 7 8 9") fails :bad_arguments
 expect parse(each("APART", "APART é", "APART 7 8 9")) fails :bad_arguments
 expect parse(each("RELEASE", "RELEASE é", "RELEASE 7 8 9")) fails :bad_arguments
+expect parse(each("PREVIEW", "PREVIEW é", "PREVIEW 7 8 9")) fails :bad_arguments
 expect parse("ADD 7 1998-06-12 ") fails :bad_arguments
 expect parse("LOOKUP é") fails :bad_id
 expect parse("ADD 7 1998-02-29 Ann") fails :bad_date
@@ -48,6 +49,8 @@ test "an identifier holds the bytes from 0x21 to 0x7e, in any place and any comm
     ("RELEASE 7 ", ""),
     ("LOOKUP ", ""),
     ("RECORD ", ""),
+    ("PREVIEW ", " 7"),
+    ("PREVIEW 7 ", ""),
   )
   (left, right) = each(("", ""), ("a", ""), ("", "b"), ("a", "b"))
   for n in 0..=255 {
