@@ -8,6 +8,7 @@ import bytes { Bytes }
 import server/state_machine
 import ./marks { Mark, Marks }
 import ./profile { choose_survivor, Id, Profile }
+import ./roster
 import ./union_find { UnionFind }
 
 // This many of the longest identifiers fit in a log's field of 1,000 bytes. With no limit, a huge
@@ -86,6 +87,9 @@ pub data Merge {
 // What a merge would do.
 pub data Preview { survivor: Id, absorbed_count: Size }
 
+// The size of a whole group, and one page of its identifiers.
+pub data Members { size: Size, page: List<Id> }
+
 // Whether this is a true account of the identifiers that got a new survivor between `before` and
 // `after`. The 15 is the one in NOTES.md, so that a slip in `max_listed` can't change both.
 pub spec fn Merge.accounts_for(self, before: Directory, after: Directory) -> Bool {
@@ -113,6 +117,14 @@ pub fn Directory.look_up(self, id: Id) -> Profile? {
   claim (result is none) == (@record(id) is none)
 
   @profiles[@survivor_of(try @positions.get(id))]
+}
+
+// Lists the lowest identifiers in id's group that are above `after`.
+pub fn Directory.members(self, id: Id, after: Id?) -> Members {
+  claim succeeds == (@look_up(id) is not none)
+
+  members = @groups.members(@group_of(id) else fail Refusal.unknown_id)
+  Members { size: members.size, page: roster.page(members, @profiles, after) }
 }
 
 pub proof fn survivor_finds_itself(directory: Directory, id: Id) {

@@ -3,7 +3,7 @@
 import bytes { Bytes }
 import error
 import server/state_machine
-import ./directory { Directory, is_pair, Merge, Preview, Refusal }
+import ./directory { Directory, is_pair, Members, Merge, Preview, Refusal }
 import ./marks { Mark }
 import ./profile { choose_survivor, Id, Profile }
 
@@ -12,8 +12,8 @@ pub type Answer = added | merged(Merge) | marked(is_new: Bool) | released(was_ma
 
 Command is Bytes
 
-pub type Query = look_up(Id) | record(Id) | preview(Id, Id)
-pub type Finding = profile(Profile) | preview(Preview) | refused(Refusal)
+pub type Query = look_up(Id) | record(Id) | preview(Id, Id) | members(id: Id, after: Id?)
+pub type Finding = profile(Profile) | preview(Preview) | members(Members) | refused(Refusal)
 
 pub shared port Engine = state_machine.Machine<Directory, Command, Query, Answer, Refusal, Finding>
 
@@ -168,6 +168,8 @@ fn look_up(directory: Directory, query: Query) -> Finding {
     :look_up(id) => :profile(directory.look_up(id) else return :refused(:unknown_id))
     :record(id) => :profile(directory.record(id) else return :refused(:unknown_id))
     :preview(a, b) => :preview(directory.preview(a, b) catch reason { return :refused(reason) })
+    :members(id, after) =>
+      :members(directory.members(id, after) catch reason { return :refused(reason) })
   }
 }
 

@@ -33,7 +33,7 @@ test "every reply agrees with the model, across snapshots" (years: [Year; 4], ev
 
     for id in 7..=12 {
       previews = List.filled_by(6, i => Step.preview(id, 7 + i))
-      for step in previews + [:look_up(id), :record(id)] {
+      for step in previews + [:look_up(id), :record(id), :members(id, none)] {
         expect reply_to(edit directory, step) == model.reply_to(step)
       }
     }

@@ -570,6 +570,27 @@ test "a preview counts the group that loses, even if it's the larger, and change
   })
 }
 
+test "members are listed 15 at a time, above any identifier" {
+  with_server(() => {
+    for n in reverse 1..=17 {
+      expect send("import", "ADD {n} 1998-06-12 Ann") == "OK"
+      expect send("import", "MERGE {n} 17") == "OK {n}"
+    }
+
+    since = checkpoint()
+    check_replies("staff", [
+      ("MEMBERS 9", "OK 17 1 2 3 4 5 6 7 8 9 10 11 12 13 14 15"),
+      ("MEMBERS 9 15", "OK 17 16 17"),
+      ("MEMBERS 9 zz", "OK 17"),
+      ("MEMBERS 9 z", "OK 17 10 11 12 13 14 15 16 17"),
+      ("MEMBERS 18 1", "ERR unknown_id"),
+      ("MEMBERS 18 é", "ERR bad_id"),
+    ])
+
+    expect since.log_lines() == []
+  })
+}
+
 // ## Races and failures
 
 type History = List<Call<Step, Text>>

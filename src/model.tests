@@ -14,6 +14,7 @@ pub type Step =
   | look_up(Number)
   | record(Number)
   | preview(Number, Number)
+  | members(Number, Number?)
 
 pub fn Step.line(self) -> Text {
   match self {
@@ -24,6 +25,8 @@ pub fn Step.line(self) -> Text {
     :look_up(id) => "LOOKUP {id}"
     :record(id) => "RECORD {id}"
     :preview(a, b) => "PREVIEW {a} {b}"
+    :members(id, none) => "MEMBERS {id}"
+    :members(id, some(after)) => "MEMBERS {id} {after}"
   }
 }
 
@@ -91,6 +94,11 @@ pub fn Model.reply_to(edit self, step: Step) -> Text {
       if reply.starts_with("ERR") { return reply }
       absorbed = @groups.filter(group => not merged.groups.any(each => each[0] == group[0]))
       "{reply} {absorbed.sum(group => group.size)}"
+    }
+    :members(id, after) => {
+      group = @group_of(id) else return "ERR unknown_id"
+      listed = group.map(record => record.1).filter(member => member > (after else 0)).sorted()
+      "OK {group.size}{listed.first_items(15).map(member => " {member}").join("")}"
     }
   }
 }

@@ -34,11 +34,16 @@ fn is_only_marks(text: Str) -> Bool {
 }
 
 // Whether `a` survives a merge with `b`. The earliest record wins, and then the lowest identifier.
-// A shorter identifier is lower, so that 9 comes before 10.
 fn outranks(a: Profile, b: Profile) -> Bool {
   if a.recorded != b.recorded { return a.recorded < b.recorded }
-  if a.id.size != b.id.size { return a.id.size < b.id.size }
-  a.id < b.id
+  is_below(a.id, b.id)
+}
+
+// A shorter identifier is lower, so that 9 comes before 10.
+pub fn is_below(a: Id, b: Id) -> Bool {
+  claim result == is_lower(a, b)
+
+  if a.size != b.size { a.size < b.size } else { a < b }
 }
 
 pub fn choose_survivor(a: Profile, b: Profile) -> Profile {

@@ -1,7 +1,7 @@
 // Turns a line into a request, and a reply into a line. README.md describes the protocol.
 import time
 import server/state_machine
-import ./directory { Refusal }
+import ./directory { Members, Refusal }
 import ./engine { Answer, Command, Finding, Query }
 import ./profile { Id, Name, Profile }
 
@@ -14,8 +14,8 @@ pub type BadLine = bad_command | bad_arguments | bad_id | bad_date | bad_name
 pub fn parse(line: [u8]) -> Request {
   claim never panics
   claim if succeeds { spells(line.words_n(4), result) }
-  claim if line.words_n(4) is ["LOOKUP" | "RECORD", id] and is_id_word(id) { succeeds }
-  claim if line.words_n(4) is ["MERGE" | "APART" | "RELEASE" | "PREVIEW", a, b]
+  claim if line.words_n(4) is ["LOOKUP" | "RECORD" | "MEMBERS", id] and is_id_word(id) { succeeds }
+  claim if line.words_n(4) is ["MERGE" | "APART" | "RELEASE" | "PREVIEW" | "MEMBERS", a, b]
       and is_id_word(a)
       and is_id_word(b) {
     succeeds
@@ -34,7 +34,9 @@ pub fn parse(line: [u8]) -> Request {
     ["LOOKUP", id] => :look_up(:look_up(parse_id(id)))
     ["RECORD", id] => :look_up(:record(parse_id(id)))
     ["PREVIEW", a, b] => :look_up(:preview(parse_id(a), parse_id(b)))
-    ["ADD" | "MERGE" | "APART" | "RELEASE" | "LOOKUP" | "RECORD" | "PREVIEW", ..] =>
+    ["MEMBERS", id] => :look_up(:members(parse_id(id), none))
+    ["MEMBERS", id, after] => :look_up(:members(parse_id(id), parse_id(after)))
+    ["ADD" | "MERGE" | "APART" | "RELEASE" | "LOOKUP" | "RECORD" | "PREVIEW" | "MEMBERS", ..] =>
       fail BadLine.bad_arguments
     else => fail BadLine.bad_command
   }
@@ -55,6 +57,8 @@ spec fn spells(words: [[u8]], request: Request) -> Bool {
     :look_up(:look_up(id)) => words is ["LOOKUP", word] and word == id.bytes
     :look_up(:record(id)) => words is ["RECORD", word] and word == id.bytes
     :look_up(:preview(a, b)) => words is ["PREVIEW", x, y] and x == a.bytes and y == b.bytes
+    :look_up(:members(id, none)) => words is ["MEMBERS", word] and word == id.bytes
+    :look_up(:members(a, some(b))) => words is ["MEMBERS", x, y] and x == a.bytes and y == b.bytes
   }
 }
 
@@ -101,7 +105,8 @@ pub fn format_reply(reply: Reply) -> Text {
 
   // A client stops trying once it's told "OK", and takes "unavailable" to mean that nothing
   // changed.
-  claim result.starts_with("OK") == (reply is :answered(_) | :looked_up(:profile(_) | :preview(_)))
+  claim result.starts_with("OK")
+    == (reply is :answered(_) | :looked_up(:profile(_) | :preview(_) | :members(_)))
   claim if result == "ERR unavailable" { reply is :failed(failure) and failure.had_no_effect() }
 
   proof if reply is :looked_up(:profile(found)) { name_is_one_line(found.name) }
@@ -110,9 +115,16 @@ pub fn format_reply(reply: Reply) -> Text {
     :answered(:merged(merge)) => "OK {merge.survivor}"
     :looked_up(:profile(profile)) => "OK {profile.id} {profile.recorded} {profile.name}"
     :looked_up(:preview(preview)) => "OK {preview.survivor} {preview.absorbed_count}"
+    :looked_up(:members(members)) => format_members(members)
     :refused(reason) | :looked_up(:refused(reason)) => format_refusal(reason)
     :failed(failure) => if failure.had_no_effect() { "ERR unavailable" } else { "ERR unconfirmed" }
   }
+}
+
+fn format_members(members: Members) -> Text {
+  var line = "OK {members.size}"
+  for id in members.page { line.add(" {id}") }
+  line
 }
 
 fn format_refusal(reason: Refusal) -> Text {

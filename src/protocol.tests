@@ -18,6 +18,7 @@ expect parse("MERGE 7 8 9") fails :bad_arguments
 expect parse(each("APART", "APART é", "APART 7 8 9")) fails :bad_arguments
 expect parse(each("RELEASE", "RELEASE é", "RELEASE 7 8 9")) fails :bad_arguments
 expect parse(each("PREVIEW", "PREVIEW é", "PREVIEW 7 8 9")) fails :bad_arguments
+expect parse(each("MEMBERS", "MEMBERS 7 8 9")) fails :bad_arguments
 expect parse("ADD 7 1998-06-12 ") fails :bad_arguments
 expect parse("LOOKUP é") fails :bad_id
 expect parse("ADD 7 1998-02-29 Ann") fails :bad_date
@@ -51,6 +52,9 @@ test "an identifier holds the bytes from 0x21 to 0x7e, in any place and any comm
     ("RECORD ", ""),
     ("PREVIEW ", " 7"),
     ("PREVIEW 7 ", ""),
+    ("MEMBERS ", ""),
+    ("MEMBERS ", " 7"),
+    ("MEMBERS 7 ", ""),
   )
   (left, right) = each(("", ""), ("a", ""), ("", "b"), ("a", "b"))
   for n in 0..=255 {
