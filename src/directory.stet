@@ -8,7 +8,7 @@ import bytes { Bytes }
 import server/state_machine
 import ./marks { Mark, Marks }
 import ./profile { choose_survivor, Id, Profile }
-import ./roster
+import ./roster { Rosters }
 import ./union_find { UnionFind }
 
 // This many of the longest identifiers fit in a log's field of 1,000 bytes. With no limit, a huge
@@ -22,6 +22,7 @@ pub type Directory {
   groups: UnionFind = UnionFind.new(),
   survivors: List<Size> = [],  // A group's survivor is at its root. The other entries are stale.
   marks: Marks = Marks.new(),
+  rosters: Rosters = Rosters.new(),
 }
   claim @groups.size() == @profiles.size and @survivors.size == @profiles.size
   claim every id, position in @positions {
@@ -123,8 +124,9 @@ pub fn Directory.look_up(self, id: Id) -> Profile? {
 pub fn Directory.members(self, id: Id, after: Id?) -> Members {
   claim succeeds == (@look_up(id) is not none)
 
-  members = @groups.members(@group_of(id) else fail Refusal.unknown_id)
-  Members { size: members.size, page: roster.page(members, @profiles, after) }
+  root = @group_of(id) else fail Refusal.unknown_id
+  members = @groups.members(root)
+  Members { size: members.size, page: @rosters.page(root, members, @profiles, after) }
 }
 
 pub proof fn survivor_finds_itself(directory: Directory, id: Id) {
@@ -240,7 +242,9 @@ pub fn Directory.merge(edit self, a: Id, b: Id) -> Merge {
   roots = (@groups.find(winner), @groups.find(loser))
   root = @groups.union(winner, loser)
   @survivors[root] = winner
-  @marks.join(root, if root == roots.0 { roots.1 } else { roots.0 })
+  emptied = if root == roots.0 { roots.1 } else { roots.0 }
+  @marks.join(root, emptied)
+  @rosters.join(root, emptied, @groups.members(root), @profiles)
 
   spec before = old self
   proof count_by_positions(

@@ -28,7 +28,7 @@ pub fn UnionFind.find(self, n: Size) -> Size {
   @roots[n]
 }
 
-// Returns each number in n's set once, in no particular order.
+// Returns each number in n's set once, in the order that they came under its root.
 pub fn UnionFind.members(self, n: Size) -> [Size] {
   require n < @size()
   claim every member in result { member < @size() and @find(member) == @find(n) }
@@ -60,6 +60,9 @@ pub fn UnionFind.union(edit self, a: Size, b: Size) -> Size {
     was = (old self).find(n)
     @find(n) == if was == old @find(a) or was == old @find(b) { result } else { was }
   }
+
+  // The root's list only grows at its end, which roster.stet relies on.
+  claim @members(result)[..(old self).members(result).size] == (old self).members(result)
 
   var kept = @roots[a], emptied = @roots[b]
   if kept == emptied { return kept }
