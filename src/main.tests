@@ -6,7 +6,7 @@ import server/scenarios {
   checkpoint, close, move_clock, power_loss, send_sigterm, set_disk_fault, start, start_build, wait,
   write_bytes, write_bytes_until,
 }
-import ./model { Model, Step, Year }
+import ./model { Model, Number, Step, Year }
 
 with scenarios
 
@@ -591,6 +591,92 @@ test "members are listed 15 at a time, above any identifier" {
   })
 }
 
+test "a father and his son stay apart until their marks are released" {
+  with_server(() => {
+    import_reeds()
+    marked = checkpoint()
+    check_replies("staff", [
+      ("APART R-10 R-200", "OK"),
+      ("APART R-200 R-10", "OK"),
+      ("MERGE R-200 R-10", "ERR kept_apart R-200 R-10"),
+    ])
+
+    expect marked.log_lines() == [`info: kept apart a="R-10" b="R-200"`]
+    check_replies("staff", [
+      ("PREVIEW D-5 R-10", "OK R-10 1"),
+      ("LOOKUP D-5", "OK D-5 2012-03-01 J. Reed"),
+      ("MERGE D-5 R-10", "OK R-10"),
+      ("MERGE E-7 R-200", "OK R-200"),
+      ("PREVIEW D-5 E-7", "ERR kept_apart R-10 R-200"),
+      ("MERGE D-5 E-7", "ERR kept_apart R-10 R-200"),
+      ("PREVIEW D-5 R-10", "OK R-10 0"),
+      ("APART D-5 R-10", "ERR same_person"),
+      ("APART E-7 E-7", "ERR same_person"),
+      ("APART X-1 X-1", "ERR unknown_id"),
+      ("RELEASE D-5 X-1", "ERR unknown_id"),
+      ("RECORD X-1", "ERR unknown_id"),
+      ("PREVIEW D-5", "ERR bad_arguments"),
+      ("MEMBERS D-5 é", "ERR bad_id"),
+      ("APART E-7 D-5", "OK"),
+    ])
+
+    scenarios.kill()
+    start([])
+    released = checkpoint()
+    check_replies("after-kill", [
+      ("MERGE R-10 R-200", "ERR kept_apart D-5 E-7"),
+      ("MEMBERS R-10", "OK 2 D-5 R-10"),
+      ("RECORD E-7", "OK E-7 2015-10-03 Johnny Reed"),
+      ("RELEASE D-5 R-200", "OK"),
+      ("RELEASE D-5 E-7", "OK"),
+      ("MERGE E-7 D-5", "ERR kept_apart R-200 R-10"),
+      ("RELEASE R-200 R-10", "OK"),
+    ])
+
+    expect request_lines(released)
+      == [`info: released a="D-5" b="E-7"`, `info: released a="R-200" b="R-10"`]
+
+    send_sigterm()
+    start([])
+    check_replies("after-stop", [
+      ("PREVIEW E-7 D-5", "OK R-10 2"),
+      ("LOOKUP E-7", "OK R-200 1998-06-12 John Reed Jr"),
+    ])
+  })
+}
+
+// Freely drawn steps seldom release a mark, or put several between two groups. These often do.
+test "a long review agrees with the model, across restarts" (years: [Year; 6], seed: u64) {
+  var rng = random.new(seed), model = Model.new()
+  with_server(() => {
+    var steps = List.filled_by(6, i => Step.add(7 + i, years[i]))
+    for round in 0..4 {
+      for _ in 0..15 {
+        (a, b) = (Number(7 + rng.below(6)), Number(7 + rng.below(6)))
+        change: Step = match rng.below(5) {
+          0 | 1 => :apart(a, b)
+          2 | 3 => :release(a, b)
+          else => :merge(a, b)
+        }
+
+        steps.append([:preview(a, b), change, :preview(b, a), :members(a, none)])
+      }
+
+      since = checkpoint()
+      var expected_log = List<Text>()
+      for i, reply in send_all("staff-{round}", steps.map(step => step.line())) {
+        if model.log_line(steps[i]) is some(line) { expected_log.push(line) }
+        expect reply == model.reply_to(steps[i])
+      }
+
+      expect request_lines(since).map(line => in_model_order(line)) == expected_log
+      if rng.below(2) == 0 { power_loss() } else { send_sigterm() }
+      start([])
+      steps.clear()
+    }
+  })
+}
+
 // ## Races and failures
 
 type History = List<Call<Step, Text>>
@@ -665,6 +751,27 @@ test "so do clients with any requests" (a: [Step; 4], b: [Step; 4], c: [Step; 4]
   })
 }
 
+fn send_at_once(first: Str, second: Str) -> (Text, Text) {
+  simulate(only: [], () => tasks.all(() => send("first", first), () => send("second", second)))
+}
+
+test "of two merges that a mark doesn't allow together, one wins" {
+  with_server(() => {
+    for id in ["A", "B", "X"] { expect send("import", "ADD {id} 1998-06-12 Ann") == "OK" }
+    expect send("staff", "APART A B") == "OK"
+    expect send_at_once("MERGE X A", "MERGE X B") is ("OK A", "ERR kept_apart A B")
+      | ("ERR kept_apart B A", "OK B")
+  })
+}
+
+test "of a mark and a merge of the same pair, one wins" {
+  with_server(() => {
+    for id in ["P", "Q"] { expect send("import", "ADD {id} 1998-06-12 Ann") == "OK" }
+    expect send_at_once("APART P Q", "MERGE P Q") is ("OK", "ERR kept_apart P Q")
+      | ("ERR same_person", "OK P")
+  })
+}
+
 // This runs many times, each with a different fault inside `simulate`: a crash, a power loss, a
 // full disk or a failed sync, at each write and sync in turn.
 test "whatever fails, what any client was told stays true" {
@@ -681,6 +788,41 @@ test "whatever fails, what any client was told stays true" {
     power_loss()
     start([])
     expect unexplained(before + during + after + last_write + look_up_all("restarted")) is none
+  })
+}
+
+// A preview shows a mark without changing anything.
+fn preview_all(name: Str) -> History {
+  pairs = List.filled_by(25, i => (7 + i / 5, 7 + i % 5)).filter(((a, b)) => a < b)
+  run_in_turn(name, pairs.map(((a, b)) => :preview(a, b)))
+}
+
+test "whatever fails, a mark that was confirmed stands until it's released" {
+  with_server(() => {
+    before = add_five() + run_in_turn("staff", [:apart(7, 8), :apart(10, 11)])
+    during = simulate(() => run_clients("client", [
+      [:merge(9, 7), :release(11, 10)],
+      [:merge(9, 8), :apart(9, 10)],
+      [:preview(9, 8), :merge(10, 11)],
+    ]))
+
+    after = preview_all("after")
+    power_loss()
+    start([])
+    expect unexplained(before + during + after + preview_all("restarted")) is none
+  })
+}
+
+test "whatever fails while a snapshot is saved or loaded, no mark is lost or brought back" {
+  with_server(() => {
+    steps: List<Step> = [:apart(7, 8), :apart(9, 10), :apart(7, 11), :merge(7, 10), :release(11, 7)]
+    before = add_five() + run_in_turn("staff", steps)
+    simulate(() => {
+      send_sigterm()
+      start([])
+    })
+
+    expect unexplained(before + preview_all("after")) is none
   })
 }
 
@@ -757,6 +899,25 @@ test "with a full disk, lookups that are sent together with a change are answere
     set_disk_fault(:full)
     expect send_all("staff", ["LOOKUP E-2", "MERGE E-2 R-7", "LOOKUP E-2"])
       == ["OK E-2 2015-10-03 Ann Lee", "ERR unavailable", "OK E-2 2015-10-03 Ann Lee"]
+  })
+}
+
+test "with a full disk, marks can't change, and staff can still look" {
+  with_server(() => {
+    import_reeds()
+    expect send("staff", "APART R-10 R-200") == "OK"
+    since = checkpoint()
+    set_disk_fault(:full)
+    check_replies("staff", [
+      ("APART D-5 E-7", "ERR unavailable"),
+      ("RELEASE R-10 R-200", "ERR unavailable"),
+      ("PREVIEW D-5 E-7", "OK D-5 1"),
+      ("PREVIEW R-10 R-200", "ERR kept_apart R-10 R-200"),
+      ("MEMBERS R-10", "OK 1 R-10"),
+      ("RECORD E-7", "OK E-7 2015-10-03 Johnny Reed"),
+    ])
+
+    expect request_lines(since) == ["warn: request failed error=it can't be saved now: full"]
   })
 }
 
