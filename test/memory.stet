@@ -94,14 +94,15 @@ fn read_to_end(connection: net.Conn) -> List<u8> {
 }
 
 // These clients ask while there's plenty of room, and only read the replies once it has all gone.
-fn check_slow_clients(port: net.Port, options: exec.Start) {
-  server = start_server(port, options, "slow")
+fn check_slow_clients(port: net.Port, options: exec.Start, folder: Str, request: Str, reply: Str) {
+  server = start_server(port, options, folder)
+  import_reeds(port)
   var waiting = List<net.Conn>()
   _ = fill(port, so_far => {
     if so_far.size == 10 * chunk_size {
       waiting = List.filled_by(clients, _ => net.connect("127.0.0.1", port))
       for connection in waiting {
-        if Net.write(connection, "LOOKUP 0\n".repeat(lookups)) is not :sent {
+        if Net.write(connection, "{request}\n".repeat(lookups)) is not :sent {
           panic("couldn't send")
         }
 
@@ -112,7 +113,7 @@ fn check_slow_clients(port: net.Port, options: exec.Start) {
 
   if waiting.size != clients { panic("memory ran out too soon") }
   for connection in waiting {
-    if read_to_end(connection) != "OK {profile(0)}\n".repeat(lookups).bytes {
+    if read_to_end(connection) != "{reply}\n".repeat(lookups).bytes {
       panic("a slow client didn't get its replies")
     }
   }
@@ -120,10 +121,60 @@ fn check_slow_clients(port: net.Port, options: exec.Start) {
   stop_cleanly(server)
 }
 
+// The longest identifiers make the longest replies. The first 16 become one group.
+fn reed(n: Int) -> Text { n.zero_pad(64) }
+
+fn first_page() -> Text { "OK 16 {List.filled_by(15, reed).join(" ")}" }
+
+fn check_reply(port: net.Port, request: Str, expected: Str) {
+  reply = exchange(port, 1, 1, _ => request)[0]
+  if reply != expected { panic("{request} gave {reply}") }
+}
+
+fn import_reeds(port: net.Port) {
+  for n in 0..18 {
+    check_reply(port, "ADD {reed(n)} 1998-06-12 John Reed", "OK")
+  }
+
+  for n in 1..16 {
+    check_reply(port, "MERGE {reed(0)} {reed(n)}", "OK {reed(0)}")
+  }
+
+  check_reply(port, "APART {reed(1)} {reed(16)}", "OK")
+}
+
+fn check_looking(port: net.Port) {
+  for (request, expected) in [
+    ("MEMBERS {reed(0)}", first_page()),
+    ("PREVIEW {reed(0)} {reed(16)}", "ERR kept_apart {reed(1)} {reed(16)}"),
+    ("PREVIEW {reed(16)} {reed(17)}", "OK {reed(16)} 1"),
+    ("RECORD {reed(1)}", "OK {reed(1)} 1998-06-12 John Reed"),
+  ] {
+    for reply in exchange(port, clients, clients * lookups / 3, _ => request) {
+      if reply != expected { panic("{request} gave {reply}") }
+    }
+  }
+}
+
+fn check_marks_when_full(port: net.Port, options: exec.Start) {
+  server = start_server(port, options, "marks")
+  import_reeds(port)
+  _ = fill(port, so_far => {
+    if so_far.size % (4 * chunk_size) == 0 { check_looking(port) }
+  })
+
+  check_reply(port, "APART {reed(16)} {reed(17)}", "ERR unavailable")
+  check_reply(port, "RELEASE {reed(1)} {reed(16)}", "ERR unavailable")
+  check_looking(port)
+  stop_cleanly(server)
+}
+
 fn main() {
   port = settings.port("PORT") else panic("PORT isn't set")
   options = exec.Start { settings: [exec.EnvVar { name: "STET_MEMORY", value: "40M" }] }
-  check_slow_clients(port, options)
+  check_slow_clients(port, options, "slow", "LOOKUP 0", "OK {profile(0)}")
+  check_slow_clients(port, options, "slow-members", "MEMBERS {reed(0)}", first_page())
   check_busy_clients(port, options)
   check_before_full(port, options)
+  check_marks_when_full(port, options)
 }
