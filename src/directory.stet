@@ -6,7 +6,7 @@ part proofs/counting, proofs/snapshots
 
 import bytes { Bytes }
 import server/state_machine
-import ./marks { Mark, Marks }
+import ./marks { lists, Mark, Marks, Pair }
 import ./profile { choose_survivor, Id, Profile }
 import ./roster { Rosters }
 import ./union_find { UnionFind }
@@ -123,9 +123,13 @@ pub fn Directory.look_up(self, id: Id) -> Profile? {
 // Lists the lowest identifiers in id's group that are above `after`.
 pub fn Directory.members(self, id: Id, after: Id?) -> Members {
   claim succeeds == (@look_up(id) is not none)
+  claim if succeeds {
+    result.size == @profiles.count(each => @are_merged(each.id, id))
+  }
 
   root = @group_of(id) else fail Refusal.unknown_id
   members = @groups.members(root)
+  proof count_by_positions(@profiles, members, each => @are_merged(each.id, id))
   Members { size: members.size, page: @rosters.page(root, members, @profiles, after) }
 }
 
@@ -191,6 +195,26 @@ pub fn Directory.add(edit self, profile: Profile) {
 // Decides a merge, for both `preview` and `merge`. Returns the positions of the two groups'
 // survivors, beginning with the one that wins.
 fn Directory.plan_merge(self, a: Id, b: Id) -> (Size, Size) {
+  claim if @look_up(a) is none or @look_up(b) is none {
+    fails :unknown_id
+  } else {
+    succeeds or (fails :kept_apart(mark) and @is_lowest_between(mark, a, b))
+  }
+
+  claim if succeeds {
+    every mark: Mark { not @stands_between(mark, a, b) }
+  }
+
+  claim if succeeds {
+    (winner, loser) = result
+    @can_absorb(winner, loser)
+      and @look_up(a) is some(x)
+      and @look_up(b) is some(y)
+      and @profiles[winner] == choose_survivor(x, y)
+      and ((@profiles[winner], @profiles[loser]) == (x, y)
+        or (@profiles[winner], @profiles[loser]) == (y, x))
+  }
+
   from = @group_of(a) else fail Refusal.unknown_id
   to = @group_of(b) else fail Refusal.unknown_id
   if @marks.lowest(from, to) is some(mark) { fail Refusal.kept_apart(mark) }
@@ -198,6 +222,18 @@ fn Directory.plan_merge(self, a: Id, b: Id) -> (Size, Size) {
   (first, second) = (@survivors[from], @survivors[to])
   survivor = choose_survivor(@profiles[first], @profiles[second]).id
   if survivor == @profiles[first].id { (first, second) } else { (second, first) }
+}
+
+// Whether both are survivors, the first wins against the second, and no mark is in the way.
+spec fn Directory.can_absorb(self, winner: Size, loser: Size) -> Bool {
+  winner < @profiles.size
+    and loser < @profiles.size
+    and @survivor_of(winner) == winner
+    and @survivor_of(loser) == loser
+    and choose_survivor(@profiles[winner], @profiles[loser]) == @profiles[winner]
+    and every mark: Mark {
+      not @marks.has(@groups.find(winner), @groups.find(loser), mark)
+    }
 }
 
 pub fn Directory.preview(self, a: Id, b: Id) -> Preview {
@@ -238,13 +274,7 @@ pub fn Directory.merge(edit self, a: Id, b: Id) -> Merge {
 
   absorbed = @list_group(loser)
   absorbed_count = @groups.members(loser).size
-
-  roots = (@groups.find(winner), @groups.find(loser))
-  root = @groups.union(winner, loser)
-  @survivors[root] = winner
-  emptied = if root == roots.0 { roots.1 } else { roots.0 }
-  @marks.join(root, emptied)
-  @rosters.join(root, emptied, @groups.members(root), @profiles)
+  @absorb(winner, loser)
 
   spec before = old self
   proof count_by_positions(
@@ -253,6 +283,24 @@ pub fn Directory.merge(edit self, a: Id, b: Id) -> Merge {
     each => is_absorbed(each.id, before, self),
   )
   Merge { survivor, absorbed, absorbed_count }
+}
+
+fn Directory.absorb(edit self, winner: Size, loser: Size) {
+  proved require winner != loser, @can_absorb(winner, loser)
+  claim identical(@profiles, old @profiles) and identical(@positions, old @positions)
+  claim every position in 0..@profiles.size {
+    was = (old self).survivor_of(position)
+    @survivor_of(position) == if was == loser { winner } else { was }
+  }
+
+  claim @has_marks_of(old self)
+
+  roots = (@groups.find(winner), @groups.find(loser))
+  root = @groups.union(winner, loser)
+  @survivors[root] = winner
+  emptied = if root == roots.0 { roots.1 } else { roots.0 }
+  @marks.join(root, emptied)
+  @rosters.join(root, emptied, @groups.members(root), @profiles)
 }
 
 // Returns up to `max_listed` identifiers of a survivor's group, beginning with its own.
@@ -332,6 +380,17 @@ pub type SnapshotRow = profile(Profile) | absorbed(id: Id, survivor: Id) | apart
 
 pub SnapshotRow is Bytes
 
+fn Directory.marked_pairs(self) -> List<Pair> {
+  claim every pair in result { @is_marked(pair.0, pair.1) }
+  claim every a: Id, b: Id {
+    if @is_marked(a, b) { result.has((a, b)) or result.has((b, a)) }
+  }
+
+  pairs = @marks.pairs()
+  prove every pair in pairs { lists(pairs, Mark { near: pair.0, far: pair.1 }) }
+  pairs
+}
+
 pub Directory is state_machine.InRows {
   Row = SnapshotRow
 
@@ -343,7 +402,7 @@ pub Directory is state_machine.InRows {
     }
 
     // The marks come last, so that a load files each one once, under its final groups.
-    @marks.each(mark => save(:apart(mark.near, mark.far)))
+    for (a, b) in @marked_pairs() { save(:apart(a, b)) }
   }
 
   fn restore(edit self, row: SnapshotRow) {

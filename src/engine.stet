@@ -2,6 +2,7 @@
 // gets its answer only once all that the answer depends on is saved.
 import bytes { Bytes }
 import error
+import sorted
 import server/state_machine
 import ./directory { Directory, is_pair, Members, Merge, Preview, Refusal }
 import ./marks { Mark }
@@ -38,7 +39,9 @@ fn may_grow(_command: Command) -> Bool { true }
 // replays. A panic here would end the server, and then end it again at each start.
 fn execute(edit directory: Directory, command: Command) -> Answer {
   spec before = old directory
-  claim never panics
+
+  // That panic takes 2^48 marks between two groups, which no memory can hold.
+  claim never panics except [sorted.SortedMap.count_one_more]
 
   // These hold for any command, including one that's added later.
   claim if fails { identical(directory, before) }

@@ -3,7 +3,7 @@
 //
 // A group is named by its root in the union-find. Each mark is filed twice, once as each of its
 // groups sees it, since which mark is lowest depends on which group is named first.
-must not panic
+must only panic explicitly
 
 import sorted { SortedMap }
 import ./profile { Id, is_lower }
@@ -15,6 +15,13 @@ pub fn Mark.reversed(self) -> Mark { Mark { near: @far, far: @near } }
 
 pub spec fn Mark.is_before(self, other: Mark) -> Bool {
   is_lower(@near, other.near) or (@near == other.near and is_lower(@far, other.far))
+}
+
+// A mark's two identifiers. They're borrowed, so that a snapshot needs little memory.
+pub type Pair = (read Id, read Id)
+
+pub spec fn lists(pairs: [Pair], mark: Mark) -> Bool {
+  any pair in pairs { pair.0 == mark.near and pair.1 == mark.far }
 }
 
 // The sizes put the keys in the order of their marks.
@@ -56,6 +63,27 @@ fn Bundle.lowest(self) -> Mark? {
   mark_of((try @keys.first()).key)
 }
 
+fn Bundle.list(self, edit pairs: List<Pair>) {
+  from self
+
+  claim every mark: Mark { lists(pairs, mark) == (lists(old pairs, mark) or @has(mark)) }
+
+  spec entries = @keys.entries()
+  for entry in @keys.iter() {
+    invariant every mark: Mark {
+      if lists(pairs, mark) { lists(old pairs, mark) or @has(mark) }
+    }
+
+    invariant every mark: Mark {
+      if lists(old pairs, mark) { lists(pairs, mark) }
+    }
+
+    invariant every each in entries { _rest.entries().has(each) or lists(pairs, mark_of(each.key)) }
+
+    pairs.push((entry.key.1, entry.key.3))
+  }
+}
+
 // Moves the smaller bundle into the larger, so that no mark is moved often.
 fn Bundle.take_in(edit self, take other: Bundle) {
   claim every each: Mark {
@@ -64,7 +92,13 @@ fn Bundle.take_in(edit self, take other: Bundle) {
 
   var rest = other
   if @keys.size < rest.keys.size { swap(edit self, edit rest) }
-  while rest.keys.pop_first() is some(entry) { _ = @keys.put(entry.key, ()) }
+  while rest.keys.pop_first() is some(entry) {
+    invariant every each: Mark {
+      (@has(each) or rest.has(each)) == ((old self).has(each) or (old other).has(each))
+    }
+
+    _ = @keys.put(entry.key, ())
+  }
 }
 
 // A group with no marks has no entry, and so costs nothing.
@@ -95,12 +129,27 @@ fn unfile(edit bundles: Bundles, from: Size, to: Size, mark: Mark) -> Bool {
   was_there
 }
 
+// Moves the marks from one pair of groups to another.
+fn refile(edit bundles: Bundles, source: (Size, Size), target: (Size, Size)) {
+  claim every g: Size, h: Size, mark: Mark {
+    holds(bundles, g, h, mark)
+      == ((holds(old bundles, g, h, mark) and (g, h) != source)
+        or (holds(old bundles, source.0, source.1, mark) and (g, h) == target))
+  }
+
+  edit row = bundles.get(source.0) else return
+  bundle = row.swap_remove(source.1) else return
+  bundle_for(edit bundles, target.0, target.1).take_in(bundle)
+}
+
 pub type Marks { bundles: Bundles = Map() }
   claim every from: Size, to: Size, mark: Mark {
     if @has(from, to, mark) { from != to and @has(to, from, mark.reversed()) }
   }
 
 pub spec fn Marks.has(self, from: Size, to: Size, mark: Mark) -> Bool {
+  opaque
+
   holds(@bundles, from, to, mark)
 }
 
@@ -116,14 +165,52 @@ pub fn Marks.lowest(self, from: Size, to: Size) -> Mark? {
   (try (try @bundles.get(from)).get(to)).lowest()
 }
 
-// Visits each mark once, as one of its two groups sees it.
-pub fn Marks.each(self, visit: fn(Mark)) {
+// Returns each mark's two identifiers, in one order or the other.
+pub fn Marks.pairs(self) -> List<Pair> {
+  claim every mark: Mark {
+    if lists(result, mark) {
+      any from: Size, to: Size { @has(from, to, mark) }
+    }
+  }
+
+  claim every from: Size, to: Size, mark: Mark {
+    if from < to and @has(from, to, mark) { lists(result, mark) }
+  }
+
+  var pairs = List<Pair>()
   for from, row in @bundles {
-    for to, bundle in row {
-      if from < to {
-        for entry in bundle.keys.iter() { visit(mark_of(entry.key)) }
+    invariant every mark: Mark {
+      if lists(pairs, mark) {
+        any g: Size, h: Size { @has(g, h, mark) }
       }
     }
+
+    invariant every g: Size, h: Size, mark: Mark {
+      if g < h and @has(g, h, mark) and not _rest.has(g) { lists(pairs, mark) }
+    }
+
+    list_row(row, from, edit pairs)
+  }
+
+  pairs
+}
+
+fn list_row(row: Map<Size, Bundle>, from: Size, edit pairs: List<Pair>) {
+  from row
+
+  claim every mark: Mark {
+    lists(pairs, mark)
+      == (lists(old pairs, mark) or any to, bundle in row { from < to and bundle.has(mark) })
+  }
+
+  for to, bundle in row {
+    invariant every mark: Mark {
+      lists(pairs, mark)
+        == (lists(old pairs, mark)
+          or any h, done in row { from < h and not _rest.has(h) and done.has(mark) })
+    }
+
+    if from < to { bundle.list(edit pairs) }
   }
 }
 
@@ -168,11 +255,22 @@ pub fn Marks.join(edit self, kept: Size, emptied: Size) {
           or (h == kept and (old self).has(g, emptied, mark))))
   }
 
-  row = @bundles.swap_remove(emptied) else return
-  for (other, bundle) in take row.into_list() {
-    bundle_for(edit @bundles, kept, other).take_in(bundle)
-    if edit @bundles.get(other) is some(theirs) and theirs.swap_remove(emptied) is some(back) {
-      theirs.get_or_insert(kept, Bundle {}).take_in(back)
+  others = (@bundles.get(emptied) else return).keys()
+  for at, other in others {
+    invariant every g: Size, h: Size, mark: Mark {
+      holds(@bundles, g, h, mark)
+        == if others[..at].has(h) and (g == emptied or g == kept) {
+          g == kept and ((old self).has(kept, h, mark) or (old self).has(emptied, h, mark))
+        } else if others[..at].has(g) and (h == emptied or h == kept) {
+          h == kept and ((old self).has(g, kept, mark) or (old self).has(g, emptied, mark))
+        } else {
+          (old self).has(g, h, mark)
+        }
     }
+
+    refile(edit @bundles, (emptied, other), (kept, other))
+    refile(edit @bundles, (other, emptied), (other, kept))
   }
+
+  @bundles.swap_remove(emptied)
 }

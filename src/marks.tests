@@ -33,8 +33,8 @@ test "the lowest mark agrees with a search of all the pairs" (changes: List<Chan
       }
     }
 
-    var listed = List<Mark>()
-    marks.each(each => listed.extend([each, each.reversed()]))
+    listed =
+      marks.pairs().flat_map(((a, b)) => [Mark { near: a, far: b }, Mark { near: b, far: a }])
     expect listed.size == pairs.size and Set.of(listed) == Set.of(pairs.map(((a, b)) => mark(a, b)))
   }
 

@@ -94,6 +94,11 @@ fn log_outcome(request: Request, reply: Reply, edit warnings: Warnings) {
     failure.had_no_effect() or logging.warn called
   }
 
+  claim if (request, reply) is (:execute(:apart(_, _)), :answered(:marked(true)))
+      | (:execute(:release(_, _)), :answered(:released(true))) {
+    logging.log called
+  }
+
   // Nothing is logged for a refusal, for a query that's answered, or for a mark that didn't change.
   claim if reply is :refused(_) | :looked_up(_) | :answered(:marked(false) | :released(false)) {
     logging.log never called and logging.warn never called
