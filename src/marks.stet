@@ -74,10 +74,6 @@ fn Bundle.list(self, edit pairs: List<Pair>) {
       if lists(pairs, mark) { lists(old pairs, mark) or @has(mark) }
     }
 
-    invariant every mark: Mark {
-      if lists(old pairs, mark) { lists(pairs, mark) }
-    }
-
     invariant every each in entries { _rest.entries().has(each) or lists(pairs, mark_of(each.key)) }
 
     pairs.push((entry.key.1, entry.key.3))
@@ -111,6 +107,17 @@ spec fn holds(bundles: Bundles, from: Size, to: Size, mark: Mark) -> Bool {
 // Returns the bundle from one group to another, which is added if there's none.
 fn bundle_for(edit bundles: Bundles, from: Size, to: Size) -> edit Bundle {
   bundles.get_or_insert(from, Map()).get_or_insert(to, Bundle {})
+}
+
+// Adds a mark as one group sees it, and returns whether it's new.
+fn file(edit bundles: Bundles, from: Size, to: Size, mark: Mark) -> Bool {
+  claim result == not holds(old bundles, from, to, mark)
+  claim every g: Size, h: Size, each: Mark {
+    holds(bundles, g, h, each)
+      == (holds(old bundles, g, h, each) or (g == from and h == to and each == mark))
+  }
+
+  bundle_for(edit bundles, from, to).add(mark)
 }
 
 // Removes a mark as one group sees it, along with whatever that leaves empty.
@@ -179,12 +186,6 @@ pub fn Marks.pairs(self) -> List<Pair> {
 
   var pairs = List<Pair>()
   for from, row in @bundles {
-    invariant every mark: Mark {
-      if lists(pairs, mark) {
-        any g: Size, h: Size { @has(g, h, mark) }
-      }
-    }
-
     invariant every g: Size, h: Size, mark: Mark {
       if g < h and @has(g, h, mark) and not _rest.has(g) { lists(pairs, mark) }
     }
@@ -204,12 +205,6 @@ fn list_row(row: Map<Size, Bundle>, from: Size, edit pairs: List<Pair>) {
   }
 
   for to, bundle in row {
-    invariant every mark: Mark {
-      lists(pairs, mark)
-        == (lists(old pairs, mark)
-          or any h, done in row { from < h and not _rest.has(h) and done.has(mark) })
-    }
-
     if from < to { bundle.list(edit pairs) }
   }
 }
@@ -222,8 +217,9 @@ pub fn Marks.add(edit self, from: Size, to: Size, mark: Mark) -> Bool {
     @has(g, h, each) == ((old self).has(g, h, each) or is_same(g, h, each, from, to, mark))
   }
 
-  _ = bundle_for(edit @bundles, to, from).add(mark.reversed())
-  bundle_for(edit @bundles, from, to).add(mark)
+  is_new = file(edit @bundles, from, to, mark)
+  _ = file(edit @bundles, to, from, mark.reversed())
+  is_new
 }
 
 // Returns whether the mark was there.
