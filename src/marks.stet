@@ -196,16 +196,17 @@ pub fn Marks.pairs(self) -> List<Pair> {
   pairs
 }
 
-fn list_row(row: Map<Size, Bundle>, from: Size, edit pairs: List<Pair>) {
+// Lists a group's marks, except those that a lower group lists.
+fn list_row(row: Map<Size, Bundle>, group: Size, edit pairs: List<Pair>) {
   from row
 
   claim every mark: Mark {
     lists(pairs, mark)
-      == (lists(old pairs, mark) or any to, bundle in row { from < to and bundle.has(mark) })
+      == (lists(old pairs, mark) or any to, bundle in row { group < to and bundle.has(mark) })
   }
 
   for to, bundle in row {
-    if from < to { bundle.list(edit pairs) }
+    if group < to { bundle.list(edit pairs) }
   }
 }
 
