@@ -5,9 +5,10 @@ must only panic explicitly
 part proofs/counting, proofs/snapshots
 
 import bytes { Bytes }
+import time
 import server/state_machine
 import ./marks { lists, Mark, Marks, Pair }
-import ./profile { choose_survivor, Id, Profile }
+import ./profile { choose_survivor, Id, outranks, Profile }
 import ./roster { Rosters }
 import ./union_find { UnionFind }
 
@@ -17,7 +18,7 @@ const max_listed = 15
 
 // The other fields refer to a profile by its position in `profiles`.
 pub type Directory {
-  profiles: List<Profile> = [],  // These are never changed or removed.
+  profiles: List<Profile> = [],  // These are never removed, and their identifiers never change.
   positions: Map<Id, Size> = Map(),
   groups: UnionFind = UnionFind.new(),
   survivors: List<Size> = [],  // A group's survivor is at its root. The other entries are stale.
@@ -72,6 +73,10 @@ pub spec fn Directory.is_lowest_between(self, mark: Mark, a: Id, b: Id) -> Bool 
     and every other: Mark { not (@stands_between(other, a, b) and other.is_before(mark)) }
 }
 
+pub spec fn Directory.has_groups_of(self, other: Directory) -> Bool {
+  every a: Id, b: Id { @are_merged(a, b) == other.are_merged(a, b) }
+}
+
 pub spec fn Directory.has_marks_of(self, other: Directory) -> Bool {
   every a: Id, b: Id { @is_marked(a, b) == other.is_marked(a, b) }
 }
@@ -110,7 +115,7 @@ spec fn is_absorbed(id: Id, before: Directory, after: Directory) -> Bool {
 
 pub fn Directory.new() -> Directory { Directory {} }
 
-// Returns the profile that was added under this identifier, even if it has been absorbed.
+// Returns the profile that was added under this identifier, as corrected, even if it's absorbed.
 pub fn Directory.record(self, id: Id) -> Profile? { @profiles[try @positions.get(id)] }
 
 // Returns the profile that survives in id's group, or none if id was never added.
@@ -190,6 +195,46 @@ pub fn Directory.add(edit self, profile: Profile) {
   @survivors.push(@profiles.size)
   @groups.add()
   @profiles.push(profile)
+}
+
+// Replaces the date and name of the profile with this identifier, which may give its group another
+// survivor. Returns the date that it had, or none if nothing changed.
+pub fn Directory.correct(edit self, profile: Profile) -> time.Date? {
+  claim match (old self).record(profile.id) {
+    none => fails :unknown_id and identical(self, old self)
+    some(earlier) if earlier == profile => succeeds and result is none and identical(self, old self)
+    some(earlier) => succeeds and result == earlier.recorded and @record(profile.id) == profile
+  }
+
+  claim every id: Id { id == profile.id or @record(id) == (old self).record(id) }
+  claim @has_groups_of(old self) and @has_marks_of(old self)
+
+  position = @positions.get(profile.id) else fail Refusal.unknown_id
+  if @profiles[position] == profile { return none }
+
+  old_date = @profiles[position].recorded
+  root = @groups.find(position)
+  survivor = @survivors[root]
+  @profiles[position] = profile
+  if position == survivor and profile.recorded > old_date {
+    @survivors[root] = best_of(@groups.members(root), @profiles)
+  } else if outranks(profile, @profiles[survivor]) {
+    @survivors[root] = position
+  }
+
+  old_date
+}
+
+// Returns the candidate that would survive a merge with any of the others.
+fn best_of(candidates: [Size], profiles: [Profile]) -> Size {
+  proved require not candidates.is_empty(), every each in candidates { each < profiles.size }
+
+  var best = candidates[0]
+  for each in candidates {
+    if outranks(profiles[each], profiles[best]) { best = each }
+  }
+
+  best
 }
 
 // Decides a merge, for both `preview` and `merge`. Returns the positions of the two groups'

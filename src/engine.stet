@@ -3,13 +3,20 @@
 import bytes { Bytes }
 import error
 import sorted
+import time
 import server/state_machine
 import ./directory { Directory, is_pair, Members, Merge, Preview, Refusal }
 import ./marks { Mark }
 import ./profile { choose_survivor, Id, Profile }
 
-pub type Command = add(Profile) | merge(Id, Id) | apart(Id, Id) | release(Id, Id)
-pub type Answer = added | merged(Merge) | marked(is_new: Bool) | released(was_marked: Bool)
+pub type Command = add(Profile) | merge(Id, Id) | apart(Id, Id) | release(Id, Id) | correct(Profile)
+
+pub type Answer =
+  | added
+  | merged(Merge)
+  | marked(is_new: Bool)
+  | released(was_marked: Bool)
+  | corrected(old_date: time.Date?)  // This is none if nothing changed.
 
 Command is Bytes
 
@@ -45,8 +52,14 @@ fn execute(edit directory: Directory, command: Command) -> Answer {
 
   // These hold for any command, including one that's added later.
   claim if fails { identical(directory, before) }
+
+  // A profile stays as it is until that very profile is corrected.
   claim every id: Id {
-    before.record(id) is none or directory.record(id) == before.record(id)
+    before.record(id) is none
+      or directory.record(id) == match command {
+        :correct(profile) if profile.id == id => some(profile)
+        else => before.record(id)
+      }
   }
 
   claim every a: Id, b: Id {
@@ -125,6 +138,20 @@ fn execute(edit directory: Directory, command: Command) -> Answer {
     }
   }
 
+  claim if command is :correct(profile) {
+    match before.record(profile.id) {
+      none => fails :unknown_id
+      some(earlier) if earlier == profile => {
+        succeeds and result is :corrected(none) and identical(directory, before)
+      }
+      some(earlier) => {
+        succeeds
+          and result == :corrected(earlier.recorded)
+          and is_correction(profile, before, directory)
+      }
+    }
+  }
+
   match command {
     :add(profile) => {
       directory.add(profile)
@@ -133,6 +160,7 @@ fn execute(edit directory: Directory, command: Command) -> Answer {
     :merge(a, b) => :merged(directory.merge(a, b))
     :apart(a, b) => :marked(directory.keep_apart(a, b))
     :release(a, b) => :released(directory.release(a, b))
+    :correct(profile) => :corrected(directory.correct(profile))
   }
 }
 
@@ -153,6 +181,14 @@ spec fn is_merge(x: Profile, y: Profile, before: Directory, after: Directory) ->
     was = before.look_up(id)
     after.record(id) == before.record(id)
       and after.look_up(id) == if was == x or was == y { some(choose_survivor(x, y)) } else { was }
+  }
+}
+
+// Just this record is replaced, nobody is joined or separated, and no other group is affected.
+spec fn is_correction(profile: Profile, before: Directory, after: Directory) -> Bool {
+  after.has_groups_of(before) and every id: Id {
+    after.record(id) == (if id == profile.id { some(profile) } else { before.record(id) })
+      and (before.are_merged(id, profile.id) or after.look_up(id) == before.look_up(id))
   }
 }
 

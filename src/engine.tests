@@ -2,7 +2,7 @@ import sim
 import tasks
 import time
 import ./directory { SnapshotRow }
-import ./model { Model, Number, Step, Year }
+import ./model { Model, Number, Spelling, Step, Year }
 import ./protocol
 
 fn reply_to(edit directory: Directory, step: Step) -> Text {
@@ -48,6 +48,21 @@ test "the order of the merges doesn't matter" (years: [Year; 6], pairs: List<(Nu
   for (a, b) in reverse pairs { _ = reply_to(edit backward, :merge(b, a)) }
 
   for id in 7..=12 { expect forward.look_up("{id}") == backward.look_up("{id}") }
+}
+
+test "it doesn't matter whether corrections come before or after the merges" (
+  years: [Year; 6],
+  pairs: List<(Number, Number)>,
+  corrections: List<(Number, Year, Spelling)>,
+) {
+  adds = List.filled_by(6, i => Step.add(7 + i, years[i]))
+  merges = pairs.map(((a, b)) => Step.merge(a, b))
+  corrects = corrections.map(((id, year, spelling)) => Step.correct(id, year, spelling))
+
+  var early = Directory.new(), late = Directory.new()
+  for step in adds + corrects + merges { _ = reply_to(edit early, step) }
+  for step in adds + merges + corrects { _ = reply_to(edit late, step) }
+  for id in 7..=12 { expect early.look_up("{id}") == late.look_up("{id}") }
 }
 
 test "a snapshot that contradicts itself stops the load" {

@@ -677,6 +677,40 @@ test "a long review agrees with the model, across restarts" (years: [Year; 6], s
   })
 }
 
+// ## Correcting a profile
+
+test "a corrected date can give a group another survivor, also after each kind of restart" {
+  with_server(() => {
+    import_profiles()
+    check_replies("staff", [
+      ("MERGE E-2 R-7", "OK R-7"),
+      ("MERGE D-9 D-10", "OK D-9"),
+      ("MERGE E-2 D-10", "OK R-7"),
+      ("CORRECT R-7 2000-01-01 Ann Lee", "OK"),  // Later, but still the earliest.
+      ("LOOKUP E-2", "OK R-7 2000-01-01 Ann Lee"),
+      ("CORRECT R-7 9999-12-31 Ann Lee", "OK"),  // The next two tie.
+      ("LOOKUP R-7", "OK D-9 2004-01-20 Dr Ann Lee"),
+      ("CORRECT E-2 2004-01-20 Ann Lee", "OK"),  // It ties, and is higher.
+      ("LOOKUP E-2", "OK D-9 2004-01-20 Dr Ann Lee"),
+      ("CORRECT D-10 0000-01-01 A. Lee", "OK"),
+      ("LOOKUP D-9", "OK D-10 0000-01-01 A. Lee"),
+    ])
+
+    power_loss()
+    start([])
+    expect send("from-log", "LOOKUP R-7") == "OK D-10 0000-01-01 A. Lee"
+
+    send_sigterm()
+    start_build(1, [])
+    check_replies("from-snapshot", [
+      ("LOOKUP R-7", "OK D-10 0000-01-01 A. Lee"),
+      ("RECORD R-7", "OK R-7 9999-12-31 Ann Lee"),
+      ("MEMBERS R-7", "OK 4 D-9 E-2 R-7 D-10"),
+      ("LOOKUP R-1", "OK R-1 1971-05-30 Bo Chan"),
+    ])
+  })
+}
+
 // ## Races and failures
 
 type History = List<Call<Step, Text>>

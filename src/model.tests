@@ -6,8 +6,16 @@
 pub type Number = Int where 7 <= it <= 12
 pub type Year = Int where 1990 <= it <= 1992
 
+// A profile is added with the plain spelling.
+pub type Spelling = plain | titled
+
+fn name_of(id: Number, spelling: Spelling) -> Text {
+  if spelling is :titled { "Dr Person {id}" } else { "Person {id}" }
+}
+
 pub type Step =
   | add(Number, Year)
+  | correct(Number, Year, Spelling)
   | merge(Number, Number)
   | apart(Number, Number)
   | release(Number, Number)
@@ -19,6 +27,7 @@ pub type Step =
 pub fn Step.line(self) -> Text {
   match self {
     :add(id, year) => "ADD {id} {year}-06-01 Person {id}"
+    :correct(id, year, spelling) => "CORRECT {id} {year}-06-01 {name_of(id, spelling)}"
     :merge(a, b) => "MERGE {a} {b}"
     :apart(a, b) => "APART {a} {b}"
     :release(a, b) => "RELEASE {a} {b}"
@@ -30,8 +39,8 @@ pub fn Step.line(self) -> Text {
   }
 }
 
-// A sorted list of (year, identifier), so the survivor comes first.
-type Group = List<(Year, Number)>
+// A sorted list of (year, identifier, name), so the survivor comes first.
+type Group = List<(Year, Number, Text)>
 
 // `marks` has each pair in both orders.
 pub type Model { groups: List<Group> = [], marks: List<(Number, Number)> = [] }
@@ -52,10 +61,17 @@ pub fn Model.reply_to(edit self, step: Step) -> Text {
   match step {
     :add(id, year) => {
       if @group_of(id) is some(group) {
-        return if group.has((year, id)) { "OK" } else { "ERR id_taken" }
+        return if group.has((year, id, name_of(id, :plain))) { "OK" } else { "ERR id_taken" }
       }
 
-      @groups.push([(year, id)])
+      @groups.push([(year, id, name_of(id, :plain))])
+      "OK"
+    }
+    :correct(id, year, spelling) => {
+      group = @group_of(id) else return "ERR unknown_id"
+      others = group.filter(record => record.1 != id)
+      @groups.retain(each => each != group)
+      @groups.push((others + [(year, id, name_of(id, spelling))]).sorted())
       "OK"
     }
     :merge(a, b) => {
@@ -80,13 +96,13 @@ pub fn Model.reply_to(edit self, step: Step) -> Text {
     }
     :look_up(id) => {
       group = @group_of(id) else return "ERR unknown_id"
-      (year, survivor) = group[0]
-      "OK {survivor} {year}-06-01 Person {survivor}"
+      (year, survivor, name) = group[0]
+      "OK {survivor} {year}-06-01 {name}"
     }
     :record(id) => {
       group = @group_of(id) else return "ERR unknown_id"
-      (year, _) = group.first_where(record => record.1 == id) else panic("it's in its own group")
-      "OK {id} {year}-06-01 Person {id}"
+      (year, _, name) = group.first_where(each => each.1 == id) else panic("it's in its own group")
+      "OK {id} {year}-06-01 {name}"
     }
     :preview(a, b) => {
       var merged = copy self

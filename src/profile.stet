@@ -34,7 +34,7 @@ fn is_only_marks(text: Str) -> Bool {
 }
 
 // Whether `a` survives a merge with `b`. The earliest record wins, and then the lowest identifier.
-fn outranks(a: Profile, b: Profile) -> Bool {
+pub fn outranks(a: Profile, b: Profile) -> Bool {
   if a.recorded != b.recorded { return a.recorded < b.recorded }
   is_below(a.id, b.id)
 }

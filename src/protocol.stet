@@ -21,13 +21,15 @@ pub fn parse(line: [u8]) -> Request {
     succeeds
   }
 
-  claim if line.words_n(4) is ["ADD", id, date, name] and name.trim().utf8() is some(text) {
+  claim if line.words_n(4) is ["ADD" | "CORRECT", id, date, name]
+      and name.trim().utf8() is some(text) {
     succeeds
       == (is_id_word(id) and time.parsed_date(date) is not none and Name.of(text) is not none)
   }
 
   match line.words_n(4) {
     ["ADD", id, date, name] => :execute(:add(parse_profile(id, date, name)))
+    ["CORRECT", id, date, name] => :execute(:correct(parse_profile(id, date, name)))
     ["MERGE", a, b] => :execute(:merge(parse_id(a), parse_id(b)))
     ["APART", a, b] => :execute(:apart(parse_id(a), parse_id(b)))
     ["RELEASE", a, b] => :execute(:release(parse_id(a), parse_id(b)))
@@ -36,8 +38,8 @@ pub fn parse(line: [u8]) -> Request {
     ["PREVIEW", a, b] => :look_up(:preview(parse_id(a), parse_id(b)))
     ["MEMBERS", id] => :look_up(:members(parse_id(id), none))
     ["MEMBERS", id, after] => :look_up(:members(parse_id(id), parse_id(after)))
-    ["ADD" | "MERGE" | "APART" | "RELEASE" | "LOOKUP" | "RECORD" | "PREVIEW" | "MEMBERS", ..] =>
-      fail BadLine.bad_arguments
+    ["ADD" | "CORRECT" | "MERGE" | "APART" | "RELEASE", ..]
+      | ["LOOKUP" | "RECORD" | "PREVIEW" | "MEMBERS", ..] => fail BadLine.bad_arguments
     else => fail BadLine.bad_command
   }
 }
@@ -45,12 +47,8 @@ pub fn parse(line: [u8]) -> Request {
 // Whether the request is the one that these words ask for.
 spec fn spells(words: [[u8]], request: Request) -> Bool {
   match request {
-    :execute(:add(profile)) => {
-      words is ["ADD", id, date, name]
-        and id == profile.id.bytes
-        and date == time.date_text(profile.recorded)
-        and name.trim() == profile.name.bytes
-    }
+    :execute(:add(profile)) => spells_profile(words, "ADD", profile)
+    :execute(:correct(profile)) => spells_profile(words, "CORRECT", profile)
     :execute(:merge(a, b)) => words is ["MERGE", x, y] and x == a.bytes and y == b.bytes
     :execute(:apart(a, b)) => words is ["APART", x, y] and x == a.bytes and y == b.bytes
     :execute(:release(a, b)) => words is ["RELEASE", x, y] and x == a.bytes and y == b.bytes
@@ -60,6 +58,14 @@ spec fn spells(words: [[u8]], request: Request) -> Bool {
     :look_up(:members(id, none)) => words is ["MEMBERS", word] and word == id.bytes
     :look_up(:members(a, some(b))) => words is ["MEMBERS", x, y] and x == a.bytes and y == b.bytes
   }
+}
+
+spec fn spells_profile(words: [[u8]], command: [u8], profile: Profile) -> Bool {
+  words is [first, id, date, name]
+    and first == command
+    and id == profile.id.bytes
+    and date == time.date_text(profile.recorded)
+    and name.trim() == profile.name.bytes
 }
 
 // An identifier, as README.md describes it.
@@ -111,7 +117,7 @@ pub fn format_reply(reply: Reply) -> Text {
 
   proof if reply is :looked_up(:profile(found)) { name_is_one_line(found.name) }
   match reply {
-    :answered(:added | :marked(_) | :released(_)) => "OK"
+    :answered(:added | :marked(_) | :released(_) | :corrected(_)) => "OK"
     :answered(:merged(merge)) => "OK {merge.survivor}"
     :looked_up(:profile(profile)) => "OK {profile.id} {profile.recorded} {profile.name}"
     :looked_up(:preview(preview)) => "OK {preview.survivor} {preview.absorbed_count}"

@@ -37,11 +37,21 @@ fn refusal(line: [u8]) -> BadLine? {
   none
 }
 
+test "a correction is read and checked like an addition" {
+  rest = "{each("", "7", "é")} {each("", "1998-06-12", "1998-02-30")} "
+    + each("", " Ann  Lee ", "Ann\rOK", "\u{200f}", "n".repeat(512), "n".repeat(513))
+  expect refusal("CORRECT {rest}") == refusal("ADD {rest}")
+  if refusal("ADD {rest}") is none and parse("ADD {rest}") is :execute(:add(profile)) {
+    expect parse("CORRECT {rest}") == :execute(:correct(profile))
+  }
+}
+
 const separators: [u8] = " \t\r\x0c"
 
 test "an identifier holds the bytes from 0x21 to 0x7e, in any place and any command" {
   (start, end) = each(
     ("ADD ", " 1998-06-12 A"),
+    ("CORRECT ", " 1998-06-12 A"),
     ("MERGE ", " 7"),
     ("MERGE 7 ", ""),
     ("APART ", " 7"),

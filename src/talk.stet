@@ -124,7 +124,7 @@ fn log_outcome(request: Request, reply: Reply, edit warnings: Warnings) {
         logging.warn("request failed", [("error", "{failure}")])
       }
     }
-    :answered(:added) | :refused(_) | :looked_up(_) => {}
+    :answered(:added | :corrected(_)) | :refused(_) | :looked_up(_) => {}
   }
 }
 
@@ -134,7 +134,8 @@ fn log_unconfirmed(request: Request, failure: error.Error) {
     :execute(:merge(a, b)) => warn_of_pair("unconfirmed merge", a, b, failure)
     :execute(:apart(a, b)) => warn_of_pair("unconfirmed mark", a, b, failure)
     :execute(:release(a, b)) => warn_of_pair("unconfirmed release", a, b, failure)
-    :execute(:add(_)) | :look_up(_) => logging.warn("request failed", [("error", "{failure}")])
+    :execute(:add(_) | :correct(_)) | :look_up(_) =>
+      logging.warn("request failed", [("error", "{failure}")])
   }
 }
 
