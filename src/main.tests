@@ -6,7 +6,7 @@ import server/scenarios {
   checkpoint, close, move_clock, power_loss, send_sigterm, set_disk_fault, start, start_build, wait,
   write_bytes, write_bytes_until,
 }
-import ./model { Model, Number, Step, Year }
+import ./model { Model, Number, Spelling, Step, Year }
 
 with scenarios
 
@@ -218,7 +218,7 @@ fn merge_lines(since: scenarios.Checkpoint) -> List<Text> {
 // All that's logged about requests, as against the server's starting and stopping.
 fn request_lines(since: scenarios.Checkpoint) -> List<Text> {
   since.log_lines().filter(line => {
-    ["merge", "apart", "mark", "release", "request"].any(word => line.contains(word))
+    ["merge", "apart", "mark", "release", "correct", "request"].any(word => line.contains(word))
   })
 }
 
@@ -660,6 +660,7 @@ test "a long review agrees with the model, across restarts" (years: [Year; 6], s
         }
 
         steps.append([:preview(a, b), change, :preview(b, a), :members(a, none)])
+        steps.append([:correct(a, 1990 + rng.below(3), Spelling.all[rng.below(2)]), :look_up(a)])
       }
 
       since = checkpoint()
@@ -708,6 +709,22 @@ test "a corrected date can give a group another survivor, also after each kind o
       ("MEMBERS R-7", "OK 4 D-9 E-2 R-7 D-10"),
       ("LOOKUP R-1", "OK R-1 1971-05-30 Bo Chan"),
     ])
+  })
+}
+
+test "a correction that's unconfirmed is logged with its identifier, and no name" {
+  with_server(() => {
+    import_profiles()
+    since = checkpoint()
+    set_disk_fault(:error)
+    expect send("staff", "CORRECT E-2 2015-10-04 Anne Leigh") == "ERR unconfirmed"
+
+    set_disk_fault(:ok)
+    wait(10s)
+    expect send("staff", "CORRECT E-2 2015-10-04 Anne Leigh") == "OK"
+    expect request_lines(since)
+      == [`warn: unconfirmed correction id="E-2" error=the command may or may not have been saved`]
+    expect not since.log_lines().any(line => line.contains("Ann"))
   })
 }
 

@@ -128,6 +128,12 @@ pub fn Model.log_line(self, step: Step) -> Text? {
 
   if step is :release(a, b) and @marks.has((a, b)) { return "info: released a=\"{a}\" b=\"{b}\"" }
 
+  if step is :correct(id, year, spelling) {
+    was = try (try @group_of(id)).first_where(record => record.1 == id)
+    if was == (year, id, name_of(id, spelling)) { return none }
+    return "info: corrected id=\"{id}\" old_date=\"{was.0}-06-01\" new_date=\"{year}-06-01\""
+  }
+
   :merge(a, b) = step else return none
   groups = [try @group_of(a), try @group_of(b)].sorted()
   if @refusal(groups[0], groups[1]) is not none { return none }

@@ -2,11 +2,12 @@
 import error
 import logging
 import net
+import time
 import server/config
 import server/listener
 import server/state_machine
 import ./engine { Engine }
-import ./profile { Id }
+import ./profile { Id, Profile }
 import ./protocol { BadLine, Reply, Request }
 
 const max_line_size = 1_024
@@ -99,8 +100,19 @@ fn log_outcome(request: Request, reply: Reply, edit warnings: Warnings) {
     logging.log called
   }
 
-  // Nothing is logged for a refusal, for a query that's answered, or for a mark that didn't change.
-  claim if reply is :refused(_) | :looked_up(_) | :answered(:marked(false) | :released(false)) {
+  claim if request is :execute(:correct(_)) {
+    match reply {
+      :answered(:corrected(some(_))) => logging.log called
+      :failed(failure) => failure.had_no_effect() or logging.warn called
+      else => true
+    }
+  }
+
+  // Nothing is logged for a refusal, for a query that's answered, or for a mark or a profile that
+  // didn't change.
+  claim if reply is :refused(_)
+      | :looked_up(_)
+      | :answered(:marked(false) | :released(false) | :corrected(none)) {
     logging.log never called and logging.warn never called
   }
 
@@ -117,6 +129,9 @@ fn log_outcome(request: Request, reply: Reply, edit warnings: Warnings) {
     :answered(:released(was_marked)) => if was_marked and request is :execute(:release(a, b)) {
       logging.log(:info, "released", fields: [("a", "{a}"), ("b", "{b}")])
     }
+    :answered(:corrected(some(old_date))) => if request is :execute(:correct(profile)) {
+      log_correction(profile, old_date)
+    }
     :failed(failure) => {
       if not failure.had_no_effect() {
         log_unconfirmed(request, failure)
@@ -124,8 +139,17 @@ fn log_outcome(request: Request, reply: Reply, edit warnings: Warnings) {
         logging.warn("request failed", [("error", "{failure}")])
       }
     }
-    :answered(:added | :corrected(_)) | :refused(_) | :looked_up(_) => {}
+    :answered(:added | :corrected(none)) | :refused(_) | :looked_up(_) => {}
   }
+}
+
+// Names are kept out of the log.
+fn log_correction(profile: Profile, old_date: time.Date) {
+  logging.log(:info, "corrected", fields: [
+    ("id", "{profile.id}"),
+    ("old_date", "{old_date}"),
+    ("new_date", "{profile.recorded}"),
+  ])
 }
 
 // If the change did take effect, sending it again finds nothing to do, so this is its only line.
@@ -134,8 +158,9 @@ fn log_unconfirmed(request: Request, failure: error.Error) {
     :execute(:merge(a, b)) => warn_of_pair("unconfirmed merge", a, b, failure)
     :execute(:apart(a, b)) => warn_of_pair("unconfirmed mark", a, b, failure)
     :execute(:release(a, b)) => warn_of_pair("unconfirmed release", a, b, failure)
-    :execute(:add(_) | :correct(_)) | :look_up(_) =>
-      logging.warn("request failed", [("error", "{failure}")])
+    :execute(:correct(profile)) =>
+      logging.warn("unconfirmed correction", [("id", "{profile.id}"), ("error", "{failure}")])
+    :execute(:add(_)) | :look_up(_) => logging.warn("request failed", [("error", "{failure}")])
   }
 }
 
