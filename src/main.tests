@@ -680,6 +680,73 @@ test "a long review agrees with the model, across restarts" (years: [Year; 6], s
 
 // ## Correcting a profile
 
+test "a mistyped name and a mistyped date are corrected for good" {
+  with_server(() => {
+    check_replies("import", [
+      ("ADD R-7 1998-06-12 Ann Marei Lee", "OK"),
+      ("ADD E-2 2015-10-03 Ann Le", "OK"),
+      ("ADD D-5 1912-03-01 J. Reed", "OK"),
+      ("ADD R-10 1968-06-10 John Reed", "OK"),
+      ("MERGE E-2 R-7", "OK R-7"),
+    ])
+
+    renamed = checkpoint()
+    check_replies("staff", [
+      ("CORRECT R-7 1998-06-12 Ann Marie Lee", "OK"),
+      ("LOOKUP E-2", "OK R-7 1998-06-12 Ann Marie Lee"),
+      ("CORRECT R-7 1998-06-12 Ann Marie Lee", "OK"),
+    ])
+
+    expect renamed.log_lines()
+      == [`info: corrected id="R-7" old_date="1998-06-12" new_date="1998-06-12"`]
+
+    check_replies("staff", [
+      ("CORRECT E-2 2015-10-03 Ann Lee", "OK"),
+      ("RECORD E-2", "OK E-2 2015-10-03 Ann Lee"),
+      ("LOOKUP E-2", "OK R-7 1998-06-12 Ann Marie Lee"),
+      ("MEMBERS E-2", "OK 2 E-2 R-7"),
+      ("ADD R-7 1998-06-12 Ann Marei Lee", "ERR id_taken"),
+      ("ADD R-7 1998-06-12 Ann Marie Lee", "OK"),
+      ("RECORD R-7", "OK R-7 1998-06-12 Ann Marie Lee"),
+      ("APART D-5 E-2", "OK"),
+      ("PREVIEW D-5 R-10", "OK D-5 1"),
+    ])
+
+    redated = checkpoint()
+    expect send("staff", "CORRECT D-5 2012-03-01 J. Reed") == "OK"
+    expect redated.log_lines()
+      == [`info: corrected id="D-5" old_date="1912-03-01" new_date="2012-03-01"`]
+
+    check_replies("staff", [
+      ("PREVIEW D-5 R-10", "OK R-10 1"),
+      ("MERGE D-5 R-10", "OK R-10"),
+      ("MERGE R-10 R-7", "ERR kept_apart D-5 E-2"),
+    ])
+
+    refused = checkpoint()
+    check_replies("staff", [
+      ("CORRECT X-1 1998-06-12 Ann", "ERR unknown_id"),
+      ("LOOKUP X-1", "ERR unknown_id"),
+      ("CORRECT X-1 1998-02-30 Ann", "ERR bad_date"),
+      ("CORRECT é 1998-06-12 Ann", "ERR bad_id"),
+      ("CORRECT R-7 1998-06-12", "ERR bad_arguments"),
+    ])
+
+    expect send("staff", "CORRECT R-7 1998-06-12 {"n".repeat(513)}") == "ERR bad_name"
+    expect refused.log_lines() == []
+
+    for connection in ["after-kill", "after-stop"] {
+      if connection == "after-kill" { scenarios.kill() } else { send_sigterm() }
+      start([])
+      check_replies(connection, [
+        ("LOOKUP E-2", "OK R-7 1998-06-12 Ann Marie Lee"),
+        ("RECORD D-5", "OK D-5 2012-03-01 J. Reed"),
+        ("MERGE R-10 R-7", "ERR kept_apart D-5 E-2"),
+      ])
+    }
+  })
+}
+
 test "a corrected date can give a group another survivor, also after each kind of restart" {
   with_server(() => {
     import_profiles()
@@ -877,6 +944,41 @@ test "whatever fails while a snapshot is saved or loaded, no mark is lost or bro
   })
 }
 
+fn read_records(name: Str) -> History {
+  run_in_turn(name, List.filled_by(5, i => :record(7 + i))) + look_up_all(name)
+}
+
+// Two clients correct one survivor differently, while a third merges its group.
+test "whatever fails, a confirmed correction stands until the next one" {
+  with_server(() => {
+    before = add_five() + run_in_turn("staff", [:merge(7, 11), :apart(7, 8)])
+    during = simulate(() => run_clients("client", [
+      [:correct(11, 1992, :plain), :add(11, 1990)],
+      [:correct(11, 1991, :titled), :correct(8, 1990, :titled)],
+      [:merge(11, 10), :look_up(7)],
+    ]))
+
+    after = read_records("after")
+    power_loss()
+    start([])
+    restarted = read_records("restarted") + preview_all("restarted")
+    expect unexplained(before + during + after + restarted) is none
+  })
+}
+
+test "whatever fails while a snapshot is saved or loaded, no correction is lost" {
+  with_server(() => {
+    steps: List<Step> = [:merge(7, 11), :correct(11, 1992, :titled), :correct(9, 1991, :titled)]
+    before = add_five() + run_in_turn("staff", steps)
+    simulate(() => {
+      send_sigterm()
+      start([])
+    })
+
+    expect unexplained(before + read_records("after")) is none
+  })
+}
+
 // A fault may cost an unconfirmed merge its line, but not one that a client was told had succeeded.
 test "whatever fails, a confirmed merge is logged, and a logged merge is kept" {
   with_server(() => {
@@ -968,6 +1070,17 @@ test "with a full disk, marks can't change, and staff can still look" {
       ("RECORD E-7", "OK E-7 2015-10-03 Johnny Reed"),
     ])
 
+    expect request_lines(since) == ["warn: request failed error=it can't be saved now: full"]
+  })
+}
+
+test "with a full disk, a correction is refused, and the profile stays as it was" {
+  with_server(() => {
+    import_profiles()
+    since = checkpoint()
+    set_disk_fault(:full)
+    expect send("staff", "CORRECT E-2 2015-10-04 Anne Leigh") == "ERR unavailable"
+    expect send("staff", "RECORD E-2") == "OK E-2 2015-10-03 Ann Lee"
     expect request_lines(since) == ["warn: request failed error=it can't be saved now: full"]
   })
 }

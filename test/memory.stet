@@ -156,7 +156,7 @@ fn check_looking(port: net.Port) {
   }
 }
 
-fn check_marks_when_full(port: net.Port, options: exec.Start) {
+fn check_changes_when_full(port: net.Port, options: exec.Start) {
   server = start_server(port, options, "marks")
   import_reeds(port)
   _ = fill(port, so_far => {
@@ -165,6 +165,7 @@ fn check_marks_when_full(port: net.Port, options: exec.Start) {
 
   check_reply(port, "APART {reed(16)} {reed(17)}", "ERR unavailable")
   check_reply(port, "RELEASE {reed(1)} {reed(16)}", "ERR unavailable")
+  check_reply(port, "CORRECT {reed(1)} 1998-06-12 Jon Reed", "ERR unavailable")
   check_looking(port)
   stop_cleanly(server)
 }
@@ -176,5 +177,5 @@ fn main() {
   check_slow_clients(port, options, "slow-members", "MEMBERS {reed(0)}", first_page())
   check_busy_clients(port, options)
   check_before_full(port, options)
-  check_marks_when_full(port, options)
+  check_changes_when_full(port, options)
 }
