@@ -7,8 +7,9 @@ part proofs/counting, proofs/snapshots
 import bytes { Bytes }
 import time
 import server/state_machine
+import ./leaders { Leaders }
 import ./marks { lists, Mark, Marks, Pair }
-import ./profile { choose_survivor, Id, outranks, Profile }
+import ./profile { choose_survivor, Id, Profile }
 import ./roster { Rosters }
 import ./union_find { UnionFind }
 
@@ -24,6 +25,7 @@ pub type Directory {
   survivors: List<Size> = [],  // A group's survivor is at its root. The other entries are stale.
   marks: Marks = Marks.new(),
   rosters: Rosters = Rosters.new(),
+  leaders: Leaders = Leaders.new(),
 }
   claim @groups.size() == @profiles.size and @survivors.size == @profiles.size
   claim every id, position in @positions {
@@ -213,28 +215,9 @@ pub fn Directory.correct(edit self, profile: Profile) -> time.Date? {
   if @profiles[position] == profile { return none }
 
   old_date = @profiles[position].recorded
-  root = @groups.find(position)
-  survivor = @survivors[root]
   @profiles[position] = profile
-  if position == survivor and profile.recorded > old_date {
-    @survivors[root] = best_of(@groups.members(root), @profiles)
-  } else if outranks(profile, @profiles[survivor]) {
-    @survivors[root] = position
-  }
-
+  @survivors[@groups.find(position)] = @leaders.elect(position, @groups, @profiles)
   old_date
-}
-
-// Returns the candidate that would survive a merge with any of the others.
-fn best_of(candidates: [Size], profiles: [Profile]) -> Size {
-  proved require not candidates.is_empty(), every each in candidates { each < profiles.size }
-
-  var best = candidates[0]
-  for each in candidates {
-    if outranks(profiles[each], profiles[best]) { best = each }
-  }
-
-  best
 }
 
 // Decides a merge, for both `preview` and `merge`. Returns the positions of the two groups'
@@ -341,11 +324,13 @@ fn Directory.absorb(edit self, winner: Size, loser: Size) {
   claim @has_marks_of(old self)
 
   roots = (@groups.find(winner), @groups.find(loser))
+  sizes = (@groups.members(winner).size, @groups.members(loser).size)
   root = @groups.union(winner, loser)
   @survivors[root] = winner
-  emptied = if root == roots.0 { roots.1 } else { roots.0 }
+  (emptied, kept_size) = if root == roots.0 { (roots.1, sizes.0) } else { (roots.0, sizes.1) }
   @marks.join(root, emptied)
   @rosters.join(root, emptied, @groups.members(root), @profiles)
+  @leaders.join(root, emptied, @groups.members(root)[kept_size..], @profiles)
 }
 
 // Returns up to `max_listed` identifiers of a survivor's group, beginning with its own.

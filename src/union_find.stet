@@ -61,7 +61,7 @@ pub fn UnionFind.union(edit self, a: Size, b: Size) -> Size {
     @find(n) == if was == old @find(a) or was == old @find(b) { result } else { was }
   }
 
-  // The root's list only grows at its end, which roster.stet relies on.
+  // The root's list only grows at its end, which rosters and leaders rely on.
   claim @members(result)[..(old self).members(result).size] == (old self).members(result)
 
   var kept = @roots[a], emptied = @roots[b]

@@ -77,3 +77,11 @@ pub fn exchange(
   if replies.any(lines => lines.size != count / clients) { panic("wrong number of replies") }
   List.filled_by(count, n => replies[n % clients][n / clients])
 }
+
+// Sends `count` requests, where `case` gives each one and its reply.
+pub fn check(port: net.Port, clients: Size, count: Size, case: fn(Int) -> (Text, Text)) {
+  for n, reply in exchange(port, clients, count, n => case(n).0) {
+    (request, expected) = case(n)
+    if reply != expected { panic("{request} gave {reply}") }
+  }
+}

@@ -3,7 +3,7 @@
 import exec
 import net
 import settings
-import ./harness { exchange, start_server, stop_cleanly }
+import ./harness { check, start_server, stop_cleanly }
 
 const profiles = 1_000_000
 const clients = 4
@@ -15,14 +15,6 @@ const donor = "anonymous"
 
 // Each of the rest is marked apart from the one that's two further on, going around at the end.
 fn rival(n: Int) -> Int { crowd + (n - crowd + 2) % (profiles - crowd) }
-
-// Sends `count` requests, where `case` gives each one and its reply.
-fn check(port: net.Port, client_count: Size, count: Size, case: fn(Int) -> (Text, Text)) {
-  for n, reply in exchange(port, client_count, count, n => case(n).0) {
-    (request, expected) = case(n)
-    if reply != expected { panic("{request} gave {reply}") }
-  }
-}
 
 fn crowd_page(after: Int) -> Text {
   ids = List.filled_by(min(15, crowd - 1 - after), i => " {after + 1 + i}")
