@@ -2,7 +2,6 @@
 // gets its answer only once all that the answer depends on is saved.
 import bytes { Bytes }
 import error
-import sorted
 import time
 import server/state_machine
 import ./directory { Directory, is_pair, Members, Merge, Preview, Refusal }
@@ -47,8 +46,7 @@ fn may_grow(_command: Command) -> Bool { true }
 fn execute(edit directory: Directory, command: Command) -> Answer {
   spec before = old directory
 
-  // That panic takes 2^48 marks between two groups, which no memory can hold.
-  claim never panics except [sorted.SortedMap.count_one_more]
+  claim never panics
 
   // These hold for any command, including one that's added later.
   claim if fails { identical(directory, before) }

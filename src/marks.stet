@@ -3,9 +3,9 @@
 //
 // A group is named by its root in the union-find. Each mark is filed twice, once as each of its
 // groups sees it, since which mark is lowest depends on which group is named first.
-must only panic explicitly
+must not panic
 
-import sorted { SortedMap }
+import ./bundle { Bundle }
 import ./profile { Id, is_lower }
 
 // A mark as one group sees it: `near` is in that group, and `far` is in the other.
@@ -24,79 +24,6 @@ pub spec fn lists(pairs: [Pair], mark: Mark) -> Bool {
   any pair in pairs { pair.0 == mark.near and pair.1 == mark.far }
 }
 
-// The sizes put the keys in the order of their marks.
-type SortKey = (Size, Id, Size, Id)
-
-fn Mark.key(self) -> SortKey { (@near.size, @near, @far.size, @far) }
-
-fn mark_of(key: SortKey) -> Mark { Mark { near: key.1, far: key.3 } }
-
-// The marks from one group to another.
-type Bundle { keys: SortedMap<SortKey, ()> = SortedMap.new() }
-  claim @keys.is_valid()
-  claim every entry in @keys.entries() { entry.key == mark_of(entry.key).key() }
-
-spec fn Bundle.has(self, mark: Mark) -> Bool { @keys.has(mark.key()) }
-
-// Returns whether the mark is new.
-fn Bundle.add(edit self, mark: Mark) -> Bool {
-  claim result == not (old self).has(mark)
-  claim every each: Mark { @has(each) == (each == mark or (old self).has(each)) }
-
-  @keys.put(mark.key(), ()) is none
-}
-
-// Returns whether the mark was there.
-fn Bundle.remove(edit self, mark: Mark) -> Bool {
-  claim result == (old self).has(mark)
-  claim every each: Mark { @has(each) == (each != mark and (old self).has(each)) }
-
-  @keys.remove(mark.key()) is not none
-}
-
-fn Bundle.lowest(self) -> Mark? {
-  claim if result is some(mark) { @has(mark) }
-  claim every each: Mark {
-    if @has(each) { result is some(mark) and not each.is_before(mark) }
-  }
-
-  mark_of((try @keys.first()).key)
-}
-
-fn Bundle.list(self, edit pairs: List<Pair>) {
-  from self
-
-  claim every mark: Mark { lists(pairs, mark) == (lists(old pairs, mark) or @has(mark)) }
-
-  spec entries = @keys.entries()
-  for entry in @keys.iter() {
-    invariant every mark: Mark {
-      if lists(pairs, mark) { lists(old pairs, mark) or @has(mark) }
-    }
-
-    invariant every each in entries { _rest.entries().has(each) or lists(pairs, mark_of(each.key)) }
-
-    pairs.push((entry.key.1, entry.key.3))
-  }
-}
-
-// Moves the smaller bundle into the larger, so that no mark is moved often.
-fn Bundle.take_in(edit self, take other: Bundle) {
-  claim every each: Mark {
-    @has(each) == ((old self).has(each) or (old other).has(each))
-  }
-
-  var rest = other
-  if @keys.size < rest.keys.size { swap(edit self, edit rest) }
-  while rest.keys.pop_first() is some(entry) {
-    invariant every each: Mark {
-      (@has(each) or rest.has(each)) == ((old self).has(each) or (old other).has(each))
-    }
-
-    _ = @keys.put(entry.key, ())
-  }
-}
-
 // A group with no marks has no entry, and so costs nothing.
 type Bundles = Map<Size, Map<Size, Bundle>>
 
@@ -106,7 +33,7 @@ spec fn holds(bundles: Bundles, from: Size, to: Size, mark: Mark) -> Bool {
 
 // Returns the bundle from one group to another, which is added if there's none.
 fn bundle_for(edit bundles: Bundles, from: Size, to: Size) -> edit Bundle {
-  bundles.get_or_insert(from, Map()).get_or_insert(to, Bundle {})
+  bundles.get_or_insert(from, Map()).get_or_insert(to, Bundle.new())
 }
 
 // Adds a mark as one group sees it, and returns whether it's new.
@@ -131,7 +58,7 @@ fn unfile(edit bundles: Bundles, from: Size, to: Size, mark: Mark) -> Bool {
   edit row = bundles.get(from) else return false
   edit bundle = row.get(to) else return false
   was_there = bundle.remove(mark)
-  if bundle.keys.first() is none { row.swap_remove(to) }
+  if bundle.is_empty() { row.swap_remove(to) }
   if row.is_empty() { bundles.swap_remove(from) }
   was_there
 }

@@ -2,12 +2,10 @@
 // `each_row` and `restore` as server/state_machine does, without the disk in between.
 part of directory
 
-import sorted
-
 // Every identifier keeps its record and its survivor, every mark stands, and no other appears. A
 // snapshot that was saved here never reaches the panics in `restore`.
 pub fn Directory.through_snapshot(self) -> Directory {
-  claim never panics except [sorted.SortedMap.count_one_more]
+  claim never panics
   claim every id: Id {
     result.record(id) == @record(id) and result.look_up(id) == @look_up(id)
   }
@@ -77,7 +75,7 @@ fn Directory.restore_profile(edit self, row: SnapshotRow, whole: Directory) {
 
 fn Directory.restore_link(edit self, row: SnapshotRow, whole: Directory) {
   proved require @profiles == whole.profiles, @is_within(whole), whole.bears_out(row)
-  claim never panics except [sorted.SortedMap.count_one_more]
+  claim never panics
   claim @profiles == whole.profiles and @is_within(whole) and @bears_out(row)
   claim every earlier: SnapshotRow {
     if (old self).bears_out(earlier) { @bears_out(earlier) }
