@@ -10,7 +10,16 @@ import ./marks { lists, Mark, Pair }
 const max_run_size = 256
 
 pub type Bundle { runs: List<List<Mark>> = [] }
-  claim every run in @runs { not run.is_empty() }
+  claim every run in @runs { not run.is_empty() and is_ascending(run) }
+  claim every j in 0..@runs.size, i in 0..j { all_precede(@runs[i], @runs[j]) }
+
+spec fn is_ascending(run: [Mark]) -> Bool {
+  every j in 0..run.size, i in 0..j { run[i].is_before(run[j]) }
+}
+
+spec fn all_precede(earlier: [Mark], later: [Mark]) -> Bool {
+  every a in earlier, b in later { a.is_before(b) }
+}
 
 pub spec fn Bundle.has(self, mark: Mark) -> Bool {
   any run in @runs { run.has(mark) }
@@ -30,6 +39,10 @@ fn precedes(a: Mark, b: Mark) -> Bool {
 // Returns the number of the run where the mark is or would go, and its place in that run.
 fn Bundle.locate(self, mark: Mark) -> (Size, Size) {
   proved require not @is_empty()
+  claim result.0 < @runs.size and result.1 <= @runs[result.0].size
+  claim every i in 0..result.0, each in @runs[i] { each.is_before(mark) }
+  claim every i in result.0 + 1..@runs.size, each in @runs[i] { mark.is_before(each) }
+  claim every i, each in @runs[result.0] { each.is_before(mark) == (i < result.1) }
 
   // A snapshot's marks come in order, so try the end first.
   last_run = @runs[@runs.size - 1]
@@ -100,9 +113,23 @@ pub fn Bundle.take_in(edit self, take other: Bundle) {
 
   var rest = other
   if @bulk() < rest.bulk() { swap(edit self, edit rest) }
-  for run in take rest.runs {
-    for mark in take run { _ = @add(mark) }
+  spec kept = self
+  spec runs = rest.runs
+  for number, run in take rest.runs {
+    invariant every each: Mark {
+      @has(each) == (kept.has(each) or any done in runs[..number] { done.has(each) })
+    }
+
+    @add_all(run)
   }
+}
+
+fn Bundle.add_all(edit self, take marks: List<Mark>) {
+  claim every each: Mark {
+    @has(each) == ((old self).has(each) or (old marks).has(each))
+  }
+
+  for mark in take marks { _ = @add(mark) }
 }
 
 // Tells a small bundle from a large one, without counting their marks.

@@ -7,7 +7,7 @@ part proofs/counting, proofs/snapshots
 import bytes { Bytes }
 import time
 import server/state_machine
-import ./leaders { Leaders }
+import ./leaders { fit_after_join, Leaders }
 import ./marks { lists, Mark, Marks, Pair }
 import ./profile { choose_survivor, Id, Profile }
 import ./roster { Rosters }
@@ -41,6 +41,8 @@ pub type Directory {
       and @groups.find(survivor) == root
       and choose_survivor(@profiles[survivor], profile) == @profiles[survivor]
   }
+
+  claim @leaders.fit(@groups, @profiles, none)
 
   // Each mark is filed under the groups that its identifiers are in now.
   claim every from: Size, to: Size, mark: Mark {
@@ -330,7 +332,19 @@ fn Directory.absorb(edit self, winner: Size, loser: Size) {
   (emptied, kept_size) = if root == roots.0 { (roots.1, sizes.0) } else { (roots.0, sizes.1) }
   @marks.join(root, emptied)
   @rosters.join(root, emptied, @groups.members(root), @profiles)
-  @leaders.join(root, emptied, @groups.members(root)[kept_size..], @profiles)
+  moved = @groups.members(root)[kept_size..]
+  @leaders.join(root, emptied, moved, @profiles)
+
+  proof fit_after_join(
+    old @leaders,
+    @leaders,
+    old @groups,
+    @groups,
+    root,
+    emptied,
+    moved,
+    @profiles,
+  )
 }
 
 // Returns up to `max_listed` identifiers of a survivor's group, beginning with its own.

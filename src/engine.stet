@@ -150,6 +150,12 @@ fn execute(edit directory: Directory, command: Command) -> Answer {
     }
   }
 
+  // Mending just a name never gives anyone another survivor.
+  claim if command is :correct(profile)
+      and before.record(profile.id)?.recorded == profile.recorded {
+    every id: Id { directory.look_up(id)?.id == before.look_up(id)?.id }
+  }
+
   match command {
     :add(profile) => {
       directory.add(profile)
