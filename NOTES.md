@@ -5,7 +5,7 @@ Should correcting a date change who survives in a group that's already merged? T
 
 ## Rules that must always hold
 1. Every identifier that was ever added looks up exactly one surviving profile, and the survivor's own identifier looks up itself.
-2. The survivor is the earliest record of those that were merged, by their dates as corrected, and the lowest identifier breaks a tie. It doesn't matter which was named first, or who clicked first.
+2. The survivor is the earliest record of those that were merged, going by corrected dates, and the lowest identifier breaks a tie. It doesn't matter which was named first, or who clicked first.
 3. Once two identifiers have the same survivor, they always do.
 4. A merge that isn't refused joins the two groups that it names and nobody else. Merging a profile with itself changes nothing.
 5. Clients that act at once get answers that they could have got by taking turns.

@@ -1,6 +1,6 @@
 # Alumni profile merge service
 
-A TCP server that merges duplicate alumni profiles, and finds the surviving profile by any identifier that a person has ever held. The earliest record survives, and the lowest identifier breaks a tie. Staff can see what a merge would do, and mark two people as different so that no merge joins them.
+A TCP server that merges duplicate alumni profiles, and finds the surviving profile by any identifier that a person has ever held. The earliest record survives, and the lowest identifier breaks a tie. Staff can correct a mistyped profile, see what a merge would do, and mark two people as different so that no merge joins them.
 
     stet build
     tmp/main --listen 127.0.0.1:7400 --data data
@@ -22,34 +22,35 @@ The server logs the merge to standard error:
 
     info: merged survivor="R-7" absorbed="E-2" absorbed_count=1
 
-It logs a new mark as `kept apart` and a withdrawn one as `released`, each with its two identifiers. It also warns when a request gets `ERR unavailable`, and gives the cause. Each connection logs a cause at once, and then at most once in any ten seconds.
+It logs a new mark as `kept apart` and a withdrawn one as `released`, each with its two identifiers. A correction is logged as `corrected`, with the identifier and the old and new dates, but no name. It also warns when a request gets `ERR unavailable`, and gives the cause. Each connection logs a cause at once, and then at most once in any ten seconds.
 
 SIGTERM or Ctrl-C stops it. After a crash, start the same build again and stop it cleanly before you upgrade. Once a name with a direction mark is saved, a build that refuses those marks can't load the data. Nor can a build without `APART`, while the data holds a pair that's kept apart.
 
-A million profiles take about 310 MB of memory, 7 s to import and just over a second to load. A million pairs that are kept apart add about 450 MB, 4 s and another second. Merging them all then takes up to about 20 s and, while it runs, 300 MB more. The longest identifiers raise the peak to 1.5 GB.
+A million profiles take about 310 MB of memory, 7 s to import and just over a second to load. A million pairs that are kept apart add about 400 MB, 4 to 7 s and another second. Merging them all then takes up to about 20 s and, while it runs, 400 MB more. The longest identifiers raise the peak to 1.5 GB. A million corrections take about 7 s, or a minute if all the profiles are in one group.
 
 Once there's data, set `DATA_THERE=1`, or a mistyped folder starts an empty server with only a warning. Send standard error to a file, since a pipe that's read slowly loses lines of the log (NOTES.md).
 
 ## The protocol
-Each request is a line of up to 1,024 bytes, and gets one line in reply, in order. You can send many without waiting, as long as you read the replies meanwhile. A change is on disk before it's confirmed, and every request is safe to send again. But `APART` and `RELEASE` undo each other, so the last one to arrive for a pair counts.
+Each request is a line of up to 1,024 bytes, and gets one line in reply, in order. You can send many without waiting, as long as you read the replies meanwhile. A change is on disk before it's confirmed, and every request is safe to send again. But `APART` and `RELEASE` undo each other, so the last one to arrive for a pair counts. So does the last `CORRECT` of a profile.
 
 | Request | Reply |
 |-|-|
 | `ADD id yyyy-mm-dd name` | `OK`. The date is that of the source record. |
+| `CORRECT id yyyy-mm-dd name` | `OK`. It replaces the date and name of the profile that was added under `id`, even if that has been absorbed. The earliest record still survives, so a new date can give the group another survivor. |
 | `MERGE id id` | `OK id`, the survivor of the two groups. |
 | `LOOKUP id` | `OK id yyyy-mm-dd name`, the surviving profile. |
 | `APART id id` | `OK`. It marks the two as different people, which keeps their whole groups apart, however those grow. |
 | `RELEASE id id` | `OK`. It withdraws the mark on exactly that pair, in either order, if there is one. |
 | `PREVIEW id id` | `OK id count`: who would survive that merge, and how many identifiers would get a new survivor. Or the merge's refusal. |
 | `MEMBERS id` or `MEMBERS id after` | `OK size id id …`: the whole group's size, and its 15 lowest identifiers, lowest first. With `after`, which needn't have been added, only those above it are listed. |
-| `RECORD id` | `OK id yyyy-mm-dd name`, the profile as it was added, even if it has been absorbed. |
+| `RECORD id` | `OK id yyyy-mm-dd name`, the profile as it was added or last corrected, even if it has been absorbed. |
 
 An identifier is 1 to 64 printable ASCII characters with no spaces, and case matters. A name is the rest of the line, 1 to 512 bytes of UTF-8 with no control characters. Nor can it hold a line or paragraph separator, an embedding, override or isolate of text direction (U+202A to U+202E, and U+2066 to U+2069), or the private code points U+10FE80 to U+10FEFF. It may hold the direction marks U+200E, U+200F and U+061C anywhere, but not just those and spaces. They're part of the name, so they count toward its size, and the same name without them is another name.
 
 | Error | Meaning |
 |-|-|
 | `ERR unknown_id` | An identifier was never added. |
-| `ERR id_taken` | The identifier was added before with another date or name. |
+| `ERR id_taken` | The identifier was added before, and its profile now has another date or name. |
 | `ERR same_person` | The two identifiers in an `APART` have the same survivor. |
 | `ERR kept_apart x y` | A mark stands between the two groups, with x in the first one named and y in the second. Of several, it's the one with the lowest x, and then the lowest y. |
 | `ERR bad_arguments`, `ERR bad_id`, `ERR bad_date`, `ERR bad_name` | The request is malformed. |
@@ -58,31 +59,32 @@ An identifier is 1 to 64 printable ASCII characters with no spaces, and case mat
 | `ERR unconfirmed` | The change may or may not have been saved. Send it again, and do the same if you get no reply. |
 
 ## What's proved
-**The profiles in memory** (src/profile.stet, src/union_find.stet, src/marks.stet and src/directory.stet)
+**The profiles in memory** (src/profile.stet, src/union_find.stet, src/marks.stet, src/bundle.stet, src/leaders.stet and src/directory.stet)
 - Every identifier that was added looks up one surviving profile, and the survivor's own identifier looks up itself.
-- Of two profiles with different identifiers, the earlier survives, or the one with the lower identifier if they tie, in either argument order. A group's survivor would win against each of its members.
+- Of two profiles with different identifiers, the earlier survives, or the one with the lower identifier if they tie, in either argument order. A group's survivor would win against each of its members, also after any correction.
 - Two identifiers with a mark on them never have the same survivor.
 - The size in a list of members is the number of identifiers with that survivor. Which of them are listed, and that listing them doesn't panic, is only tested.
 
 **Each command,** in `execute`, the function that the engine runs (src/engine.stet)
-- No command panics, separates two identifiers that have the same survivor, or changes a profile that was added. The one panic that's left is at 2^48 marks between two groups, which no memory can hold.
+- No command panics, or separates two identifiers that have the same survivor. A profile that was added is changed only by a correction of that very profile.
 - An addition succeeds unless its identifier has another record, which is `id_taken`. A new profile is a group of its own, and affects nobody else.
+- A correction succeeds unless its identifier is unknown, which is `unknown_id`. The profile then has the new date and name, and if either changed, the old date is reported. It alters no other profile, joins and separates nobody, leaves every mark standing, and changes no other group's survivor. If it keeps the date, the same profile survives as before.
 - A merge succeeds unless an identifier is unknown, which is `unknown_id`, or a mark stands between the two groups, which is `kept_apart` with the lowest such mark. It gives both groups the chosen survivor, reports that one, and affects nobody else.
 - A merge has the survivor and count, or the refusal, that a preview of the same data gives.
 - Only `APART` of a pair marks it, and only `RELEASE` of that pair ends the mark. Both succeed unless an identifier is unknown, or `APART` names one person, which is `same_person`. Both report whether they changed anything, and neither changes a profile or a survivor.
-- A refused command, a repeated addition, a merge of a profile with itself, and a merge within one group all change nothing.
+- A refused command, a repeated addition, a correction to what the profile already has, a merge of a profile with itself, and a merge within one group all change nothing.
 - A merge counts exactly the identifiers that got a new survivor. It lists them all, or 15 if there are more, each once and beginning with their former survivor.
 
 These proofs stop at one command and its answer. That the server passes each request to `execute` or to `look_up`, and writes the answer to the log, is only tested.
 
 **Logging one reply,** in `log_outcome` (src/talk.stet)
 - Whatever the connection has already warned of, a merge that succeeded or is unconfirmed always has a line passed to the log.
-- So does a new mark or a withdrawn one. Nothing is logged for a mark or a release that changed nothing, for a refusal such as `kept_apart`, or for a query that's answered.
+- So does a new mark or a withdrawn one, and a correction that changed something or is unconfirmed. Nothing is logged for a mark, a release or a correction that's confirmed and changed nothing, for a refusal such as `kept_apart`, or for a query that's answered.
 
-What a line says is only tested, and NOTES.md says when it can still be lost.
+What a line says, and that it holds no name, is only tested. NOTES.md says when a line can still be lost.
 
 **Snapshots** (src/proofs/snapshots.stet)
-- Restoring a snapshot's rows in order gives every identifier the record and the survivor that it had, and brings back every mark. It adds no other identifier or mark, and doesn't panic, with the same exception as a command.
+- Restoring a snapshot's rows in order gives every identifier the record and the survivor that it had, and brings back every mark. It adds no other identifier or mark, and doesn't panic.
 
 That stops at the rows. Turning them into bytes, and getting those to the disk and back, is only tested.
 
@@ -91,7 +93,7 @@ That stops at the rows. Turning them into bytes, and getting those to the disk a
 - A request with the right words is accepted if its identifiers, date and name are valid. An identifier is valid exactly as described above. Which names are valid is only tested.
 - The reply to a request is one line. It begins with `OK` exactly when the request succeeded, and then has the survivor, the profile or the preview that the engine gave. `ERR kept_apart` has the mark that the engine gave. It's `ERR unavailable` only if the engine reported that nothing was done.
 
-Cutting the input into lines and words, choosing the error for a malformed line, and writing out a list of members are only tested. All the proofs assume that memory doesn't run out, and those that involve marks assume that Stet's sorted map does what it claims.
+Cutting the input into lines and words, choosing the error for a malformed line, and writing out a list of members are only tested. All the proofs assume that memory doesn't run out, and that Stet's libraries do what they claim.
 
 ## What's only tested
 - Which characters are allowed: each byte in an identifier, each Unicode character in a name (alone, between letters and between direction marks), and several kinds of invalid UTF-8.
@@ -99,10 +101,10 @@ Cutting the input into lines and words, choosing the error for a malformed line,
 - That replies come in order, and that they and the log agree with a plain model across restarts. The log of four concurrent clients is enough to rebuild their groups.
 - That concurrent clients get answers that some sequential order explains, compared with the same model.
 - That a page of members agrees with a sort of the whole group.
-- That what clients were told, of merges and of marks, survives crashes, power failures, disk faults and snapshots. Through crashes and disk faults, a confirmed merge is logged once, and a logged merge is kept.
+- That what clients were told, of merges, marks and corrections, survives crashes, power failures, disk faults and snapshots. Through crashes and disk faults, a confirmed merge is logged once, and a logged merge is kept.
 - That each connection logs each cause of `ERR unavailable` at once, and then at most once in ten seconds.
 - That a connection is closed after 60 s of silence, or if it begins as HTTP.
-- The built server with 200,000 profiles and eight clients (test/run.stet), with a million profiles and a million marks (test/marks.stet), with no room for another connection (test/connections.stet), with 36 busy or slow clients while its 40 MB of memory fills up (test/memory.stet), and with an import of 500,000 profiles that don't fit (test/warnings.stet).
+- The built server with 200,000 profiles and eight clients (test/run.stet), with a million profiles and a million marks (test/marks.stet), with 50,000 corrections of a huge group's survivor (test/corrections.stet), with no room for another connection (test/connections.stet), with 36 busy or slow clients while its 40 MB of memory fills up (test/memory.stet), and with an import of 500,000 profiles that don't fit (test/warnings.stet).
 
 ## What's checked at run time
 A snapshot that repeats an identifier with other details, names an unknown one, or both merges and marks a pair, stops the server as it loads. The server is proved not to produce such rows itself.
