@@ -59,41 +59,50 @@ An identifier is 1 to 64 printable ASCII characters with no spaces, and case mat
 | `ERR unconfirmed` | The change may or may not have been saved. Send it again, and do the same if you get no reply. |
 
 ## What's proved
+All the proofs assume that memory doesn't run out, and that Stet's libraries do what they claim. Each covers one part of the server. That the parts are joined up correctly, from a request's line to its reply, the log and the disk, is only tested.
+
 **The profiles in memory** (src/profile.stet, src/union_find.stet, src/marks.stet, src/bundle.stet, src/leaders.stet and src/directory.stet)
 - Every identifier that was added looks up one surviving profile, and the survivor's own identifier looks up itself.
 - Of two profiles with different identifiers, the earlier survives, or the one with the lower identifier if they tie, in either argument order. A group's survivor would win against each of its members, also after any correction.
 - Two identifiers with a mark on them never have the same survivor.
-- The size in a list of members is the number of identifiers with that survivor. Which of them are listed, and that listing them doesn't panic, is only tested.
+- A group's size is the number of identifiers with its survivor.
 
-**Each command,** in `execute`, the function that the engine runs (src/engine.stet)
-- No command panics, or separates two identifiers that have the same survivor. A profile that was added is changed only by a correction of that very profile.
-- An addition succeeds unless its identifier has another record, which is `id_taken`. A new profile is a group of its own, and affects nobody else.
-- A correction succeeds unless its identifier is unknown, which is `unknown_id`. The profile then has the new date and name, and if either changed, the old date is reported. It alters no other profile, joins and separates nobody, leaves every mark standing, and changes no other group's survivor. If it keeps the date, the same profile survives as before.
-- A merge succeeds unless an identifier is unknown, which is `unknown_id`, or a mark stands between the two groups, which is `kept_apart` with the lowest such mark. It gives both groups the chosen survivor, reports that one, and affects nobody else.
-- A merge has the survivor and count, or the refusal, that a preview of the same data gives.
-- Only `APART` of a pair marks it, and only `RELEASE` of that pair ends the mark. Both succeed unless an identifier is unknown, or `APART` names one person, which is `same_person`. Both report whether they changed anything, and neither changes a profile or a survivor.
-- A refused command, a repeated addition, a correction to what the profile already has, a merge of a profile with itself, and a merge within one group all change nothing.
-- A merge counts exactly the identifiers that got a new survivor. It lists them all, or 15 if there are more, each once and beginning with their former survivor.
+**Each change:** `ADD`, `CORRECT`, `MERGE`, `APART` and `RELEASE` (`execute` in src/engine.stet)
+- No change panics, or separates two identifiers that have the same survivor. A profile is altered only by a correction of that very profile.
+- An addition succeeds unless its identifier has another record (`id_taken`). A new profile is a group of its own, and affects nobody else.
+- A correction succeeds unless its identifier is unknown (`unknown_id`), and the profile then has the new date and name. It joins and separates nobody, leaves every mark standing, and changes no other group's survivor. If it keeps the date, the same profile survives as before.
+- A merge succeeds unless an identifier is unknown (`unknown_id`), or a mark stands between the two groups (`kept_apart`, with the lowest such mark). It gives both groups the chosen survivor, names that one, and affects nobody else.
+- Only `APART` of a pair marks it, and only `RELEASE` of that pair ends the mark. Both succeed unless an identifier is unknown (`unknown_id`), or `APART` names one person (`same_person`). Neither changes a profile or a survivor.
+- A request that gets one of those four errors changes nothing. Nor does a repeated addition, a correction to what the profile already has, or a merge of a profile with itself or within one group.
+- The facts that a change hands over for the log are true: whether a mark, a release or a correction changed anything, a correction's old date, and how many identifiers a merge gave a new survivor. A merge also lists those, or 15 if there are more, each once and beginning with their former survivor.
 
-These proofs stop at one command and its answer. That the server passes each request to `execute` or to `look_up`, and writes the answer to the log, is only tested.
+That a change which gets `ERR unavailable` leaves no trace is only tested.
 
-**Logging one reply,** in `log_outcome` (src/talk.stet)
-- Whatever the connection has already warned of, a merge that succeeded or is unconfirmed always has a line passed to the log.
-- So does a new mark or a withdrawn one, and a correction that changed something or is unconfirmed. Nothing is logged for a mark, a release or a correction that's confirmed and changed nothing, for a refusal such as `kept_apart`, or for a query that's answered.
+**Each query:** `LOOKUP`, `RECORD`, `PREVIEW` and `MEMBERS` (`look_up` in src/engine.stet)
+- `LOOKUP` finds the survivor, and `RECORD` finds the identifier's own profile. Both give `unknown_id` only if it was never added.
+- A preview has the survivor and count, or the refusal, that a merge of the same data would have.
 
-What a line says, and that it holds no name, is only tested. NOTES.md says when a line can still be lost.
+The reply to `MEMBERS` is only tested, apart from how a group's size is counted. That no query panics is only tested too.
 
-**Snapshots** (src/proofs/snapshots.stet)
+**What's logged** (`log_outcome` in src/talk.stet)
+- A merge that succeeded or is unconfirmed always has a line passed to the log, however many warnings came before it.
+- So does a correction that changed something or is unconfirmed, and a mark that's confirmed as made or withdrawn.
+- Nothing is logged for a mark, a release or a correction that's confirmed and changed nothing, for one of the four errors above, or for a query that's answered.
+
+What a line says, that it holds no name, and that an unconfirmed mark or release gets one, are only tested. NOTES.md says when a line can still be lost.
+
+**Snapshots,** the copies of all the data that a restart begins from (src/proofs/snapshots.stet)
 - Restoring a snapshot's rows in order gives every identifier the record and the survivor that it had, and brings back every mark. It adds no other identifier or mark, and doesn't panic.
 
-That stops at the rows. Turning them into bytes, and getting those to the disk and back, is only tested.
+Turning the rows into bytes, and getting those to the disk and back, is only tested.
 
-**One line of the protocol** (src/protocol.stet)
+**Reading a request and writing its reply** (src/protocol.stet)
 - No line makes the parser panic. A request that's accepted has the command, identifiers, date and name that its words spell.
 - A request with the right words is accepted if its identifiers, date and name are valid. An identifier is valid exactly as described above. Which names are valid is only tested.
-- The reply to a request is one line. It begins with `OK` exactly when the request succeeded, and then has the survivor, the profile or the preview that the engine gave. `ERR kept_apart` has the mark that the engine gave. It's `ERR unavailable` only if the engine reported that nothing was done.
+- The reply to an accepted request is one line. It begins with `OK` exactly when the request succeeded, and then has the survivor, the profile or the preview that was found.
+- `ERR kept_apart` names the mark that was found. An accepted request gets `ERR unavailable` only if Stet's library reported that nothing was done.
 
-Cutting the input into lines and words, choosing the error for a malformed line, and writing out a list of members are only tested. All the proofs assume that memory doesn't run out, and that Stet's libraries do what they claim.
+That every other error is sent under its right name, including `ERR unconfirmed`, is only tested. So is cutting the input into lines and words.
 
 ## What's only tested
 - Which characters are allowed: each byte in an identifier, each Unicode character in a name (alone, between letters and between direction marks), and several kinds of invalid UTF-8.
