@@ -418,8 +418,8 @@ fn is_closed(connection: Str) -> Bool {
   reply.is_closed()
 }
 
-test "a connection that's silent for 60 s is closed, whatever it last sent" {
-  last_sent = each("", "LOOKUP R-7\n", "ADD R-7 1998-06-12 An")
+test "a connection that's silent for 60 s between lines is closed" {
+  last_sent = each("", "LOOKUP R-7\n")
   with_server(() => {
     _ = write_bytes("quiet", last_sent, 100ms)
     wait(59s)
@@ -446,6 +446,38 @@ test "a web page can't have a browser send commands" {
     reply = write_bytes("browser", "{first_line}\r\nADD R-7 1998-06-12 Ann\r\n", 1s)
     expect reply.bytes() == "" and reply.is_closed()
     expect send("door", "LOOKUP R-7") == "ERR unknown_id"
+  })
+}
+
+// ## Connections that are cut off
+// A scene can't close just its sending side, or reset a connection, so test/imports.stet does.
+
+fn cut_off_lines(since: scenarios.Checkpoint) -> List<Text> {
+  since.log_lines().filter(line => line.contains("cut off"))
+}
+
+test "a client that's silent for 60 s in the middle of a line is told so, and that's logged" {
+  unfinished = each("MERGE L-1 L-1", "ADD R-7 1998-06-12 An")
+  with_server(() => {
+    since = checkpoint()
+    _ = write_bytes("quiet", unfinished, 100ms)
+    wait(59s)
+    expect not is_closed("quiet")
+    wait(1s)
+    reply = write_bytes("quiet", "", 100ms)
+    expect reply.bytes() == "ERR unfinished\n" and reply.is_closed()
+    expect since.log_lines() == ["warn: connection cut off lines=0"]
+    expect send("door", "LOOKUP R-7") == "ERR unknown_id"
+  })
+}
+
+test "a blank line cuts an import off, and the warning counts the lines before it" {
+  with_server(() => {
+    since = checkpoint()
+    lines = "ADD M-1 2000-01-01 One\nADD M-2 2000-02-30 Two\n\nADD M-3 2000-01-01 Three\n"
+    expect write_bytes("import", lines, 1s).bytes() == "OK\nERR bad_date\nERR bad_command\n"
+    expect cut_off_lines(since) == ["warn: connection cut off lines=2"]
+    expect send("door", "LOOKUP M-3") == "ERR unknown_id"
   })
 }
 

@@ -35,6 +35,13 @@ pub fn receive(connection: net.Conn) -> Text {
   received.utf8_lossy()
 }
 
+// Returns all that the server sends until it ends the connection, whether or not by a reset.
+pub fn read_to_end(connection: net.Conn) -> List<u8> {
+  var received = List<u8>()
+  while tasks.limit_waits(60s, () => Net.read(connection, edit received, 1 << 16)) is :ok(_) {}
+  received
+}
+
 pub fn ask(connection: net.Conn, request: Str) -> Text {
   if Net.write(connection, "{request}\n") is not :sent { panic("couldn't send") }
   receive(connection)

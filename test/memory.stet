@@ -4,8 +4,7 @@ import error
 import exec
 import net
 import settings
-import tasks
-import ./harness { exchange, start_server, stop_cleanly }
+import ./harness { exchange, read_to_end, start_server, stop_cleanly }
 
 const clients = 36     // The listener admits one for each MB.
 const lookups = 3_000  // for each client, whose socket can hold the requests but not the replies
@@ -84,13 +83,6 @@ fn check_busy_clients(port: net.Port, options: exec.Start) {
   restarted = start_server(port, options, "busy")
   check_lookups(port, replies)
   stop_cleanly(restarted)
-}
-
-// Returns all that the server sends until it ends the connection, whether or not by a reset.
-fn read_to_end(connection: net.Conn) -> List<u8> {
-  var received = List<u8>()
-  while tasks.limit_waits(60s, () => Net.read(connection, edit received, 1 << 16)) is :ok(_) {}
-  received
 }
 
 // These clients ask while there's plenty of room, and only read the replies once it has all gone.
