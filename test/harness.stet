@@ -1,8 +1,11 @@
 // What the scripts share: starting the built server, calling it and stopping it.
 import conns { Conns }
 import exec
+import io
 import net
 import tasks
+
+pub const log_file = "server.log"
 
 pub fn start_server(
   port: net.Port,
@@ -40,6 +43,12 @@ pub fn read_to_end(connection: net.Conn) -> List<u8> {
   var received = List<u8>()
   while tasks.limit_waits(60s, () => Net.read(connection, edit received, 1 << 16)) is :ok(_) {}
   received
+}
+
+pub fn connect_and_send(port: net.Port, lines: Str) -> net.Conn {
+  connection = net.connect("127.0.0.1", port)
+  if Net.write(connection, lines) is not :sent { panic("couldn't send") }
+  connection
 }
 
 pub fn ask(connection: net.Conn, request: Str) -> Text {
@@ -91,4 +100,12 @@ pub fn check(port: net.Port, clients: Size, count: Size, case: fn(Int) -> (Text,
     (request, expected) = case(n)
     if reply != expected { panic("{request} gave {reply}") }
   }
+}
+
+// Returns the `lines` of each cut-off warning in `log_file`.
+pub fn cut_offs() -> List<Int> {
+  io.read(log_file)
+    .utf8_lossy()
+    .lines()
+    .filter_map(line => (try line.strip_prefix("warn: connection cut off lines=")).to_int())
 }

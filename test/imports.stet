@@ -6,16 +6,9 @@ import io
 import net
 import settings
 import tasks
-import ./harness { ask, check, read_to_end, start_server, stop_cleanly }
-
-const log_file = "server.log"
-
-// Returns the `lines` of each cut-off warning so far.
-fn cut_offs() -> List<Int> {
-  io.read(log_file)
-    .utf8_lossy()
-    .lines()
-    .filter_map(line => (try line.strip_prefix("warn: connection cut off lines=")).to_int())
+import ./harness {
+  ask, check, connect_and_send, cut_offs, log_file, read_to_end, receive, start_server,
+  stop_cleanly,
 }
 
 // Runs one client, and returns the `lines` of the one warning that it has to cause.
@@ -38,12 +31,6 @@ fn check_no_warning(client: fn() fails error.Error) {
   client()
   _ = tasks.sleep(300ms)
   if cut_offs() != before { panic("an ordinary ending was warned of") }
-}
-
-fn connect_and_send(port: net.Port, lines: Str) -> net.Conn {
-  connection = net.connect("127.0.0.1", port)
-  if Net.write(connection, lines) is not :sent { panic("couldn't send") }
-  connection
 }
 
 fn profile(prefix: Str, n: Int) -> Text { "{prefix}{n + 1} 2000-01-01 Person" }
@@ -89,11 +76,67 @@ fn check_reset_after_lookup(port: net.Port) {
   })
 }
 
+// How a client can leave without having had all its replies, or without saying that it has.
+type Leaving = close | reset
+
+// The sizes are around a batch, a read of the socket and the sockets' buffers.
+fn check_every_leaving(port: net.Port) {
+  for count in [1, 2, 255, 256, 257, 1_000, 3_000, 20_000] {
+    for leaving in Leaving.all {
+      for tail in ["", "ADD"] {
+        prefix = "{count}-{leaving.name}-{tail}-"
+        lines = warning_of(() => {
+          connection = connect_and_send(port, additions(prefix, count) + tail)
+          match leaving {
+            :close => Net.close(connection)
+            :reset => {
+              if not receive(connection).starts_with("OK") { panic("no reply came") }
+              net.reset(connection)
+            }
+          }
+        })
+
+        if not (1 <= lines <= count) { panic("{prefix} was logged with lines={lines}") }
+        check_saved(port, prefix, count, lines)
+      }
+    }
+  }
+}
+
+// The client has sent all that it will, and its replies don't fit in its socket.
+fn connect_with_backlog(port: net.Port) -> net.Conn {
+  lines = "ADD long 2000-01-01 {"n".repeat(512)}\n{"LOOKUP long\n".repeat(500)}"
+  connection = connect_and_send(port, lines)
+  Net.shutdown(connection)
+  _ = tasks.sleep(1s)
+  connection
+}
+
+fn read_backlog(connection: net.Conn) {
+  if read_to_end(connection).count(byte => byte == '\n') != 501 { panic("replies were lost") }
+}
+
+fn check_late_readers(port: net.Port) {
+  check_no_warning(() => read_backlog(connect_with_backlog(port)))
+  _ = warning_of(() => Net.close(connect_with_backlog(port)))
+}
+
+// A stop neither waits for a late reader nor warns of it, and its replies still arrive.
+fn check_stop(port: net.Port, take server: exec.Child) {
+  connection = connect_with_backlog(port)
+  before = io.read(log_file)
+  stop_cleanly(server)
+  if io.read(log_file) != before { panic("something was logged at the stop") }
+  read_backlog(connection)
+}
+
 fn main() {
   port = settings.port("PORT") else panic("PORT isn't set")
   server = start_server(port, exec.Start { error: :file(log_file, :truncate) })
   check_unread_import(port)
   check_unfinished_line(port)
   check_reset_after_lookup(port)
-  stop_cleanly(server)
+  check_every_leaving(port)
+  check_late_readers(port)
+  check_stop(port, server)
 }

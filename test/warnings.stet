@@ -5,9 +5,7 @@ import io
 import net
 import settings
 import tasks
-import ./harness { ask, exchange, start_server, stop_cleanly }
-
-const log_file = "server.log"
+import ./harness { ask, exchange, log_file, start_server, stop_cleanly }
 
 fn addition(n: Int) -> Text { "ADD {n} 2001-06-01 Person {n}" }
 

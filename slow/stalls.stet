@@ -1,0 +1,38 @@
+// Waits out the real 60 s for clients that stall. A scene's sockets don't show which replies were
+// delivered. From an empty folder:
+//
+//     PROGRAM=PROJECT/tmp/main PORT=7401 stet run PROJECT/slow/stalls.stet
+import exec
+import net
+import settings
+import tasks
+import /test/harness {
+  connect_and_send, cut_offs, log_file, read_to_end, start_server, stop_cleanly,
+}
+
+// An addition, and lookups whose replies don't fit in the client's socket.
+fn backlog(lines: Size) -> Text {
+  "ADD long 2000-01-01 {"n".repeat(512)}\n{"LOOKUP long\n".repeat(lines - 1)}"
+}
+
+fn main() {
+  port = settings.port("PORT") else panic("PORT isn't set")
+  server = start_server(port, exec.Start { error: :file(log_file, :truncate) })
+
+  unfinished = connect_and_send(port, "MERGE L-1 L-1")
+  finished = connect_and_send(port, "ADD L-1 2000-01-01 One\n")
+  not_reading = connect_and_send(port, backlog(401))
+  half_closed = connect_and_send(port, backlog(402))
+  Net.shutdown(half_closed)
+
+  _ = tasks.sleep(58s)
+  if cut_offs() != [] { panic("a client was given up on too soon") }
+  _ = tasks.sleep(12s)
+  if cut_offs().sorted() != [0, 401, 402] { panic("the warnings' counts were {cut_offs()}") }
+  if read_to_end(unfinished) != "ERR unfinished\n".bytes { panic("a stalled line got no error") }
+  if read_to_end(finished) != "OK\n".bytes { panic("a quiet client got an error") }
+
+  Net.close(not_reading)
+  Net.close(half_closed)
+  stop_cleanly(server)
+}
