@@ -55,8 +55,18 @@ An identifier is 1 to 64 printable ASCII characters with no spaces, and case mat
 | `ERR kept_apart x y` | A mark stands between the two groups, with x in the first one named and y in the second. Of several, it's the one with the lowest x, and then the lowest y. |
 | `ERR bad_arguments`, `ERR bad_id`, `ERR bad_date`, `ERR bad_name` | The request is malformed. |
 | `ERR bad_command`, `ERR too_long` | The line isn't a request. The server closes the connection. |
+| `ERR unfinished` | The client closed its sending side, or was silent for 60 s, in the middle of a line. That line isn't run, and the server closes the connection. |
 | `ERR unavailable` | Nothing was done, as when the disk or memory is full. Try later. |
 | `ERR unconfirmed` | The change may or may not have been saved. Send it again, and do the same if you get no reply. |
+
+### When an import is cut off
+End every line, including a file's last, and read every reply before you close. Otherwise the import may stop short, and the server logs this, once at most for a connection:
+
+    warn: connection cut off lines=290
+
+The first 290 lines were handled: run, refused or found malformed. No later one ever runs, so go on from line 291. A line that ends the connection isn't counted.
+
+The warning is logged for every `ERR unfinished`. It's also logged if a change was handled on the connection, and it's then reset, its replies can't be delivered, or it's closed for `ERR bad_command` or `ERR too_long`. That's so even if nothing was lost. An ordinary close or a server's stop isn't warned of.
 
 ## What's proved
 All the proofs assume that memory doesn't run out, and that Stet's libraries do what they claim. Each covers one part of the server. That the parts are joined up correctly, from a request's line to its reply, the log and the disk, is only tested.
@@ -89,6 +99,8 @@ The reply to `MEMBERS` is only tested, apart from how a group's size is counted.
 - So does a correction that changed something or is unconfirmed, and a mark that's confirmed as made or withdrawn.
 - Nothing is logged for a mark, a release or a correction that's confirmed and changed nothing, for one of the four errors above, or for a query that's answered.
 
+A connection is warned of as cut off once at most, and passes no request to the engine after that (`handle_connection`). When it's warned of, and the count, are only tested.
+
 What a line says, that it holds no name, and that an unconfirmed mark or release gets one, are only tested. NOTES.md says when a line can still be lost.
 
 **Snapshots,** the copies of all the data that a restart begins from (src/proofs/snapshots.stet)
@@ -113,6 +125,7 @@ That every other error is sent under its right name, including `ERR unconfirmed`
 - That what clients were told, of merges, marks and corrections, survives crashes, power failures, disk faults and snapshots. Through crashes and disk faults, a confirmed merge is logged once, and a logged merge is kept.
 - That each connection logs each cause of `ERR unavailable` at once, and then at most once in ten seconds.
 - That a connection is closed after 60 s of silence, or if it begins as HTTP.
+- Which endings get `ERR unfinished` or a cut-off warning, and that exactly the lines that it counts were handled. On the built server, test/imports.stet tries closes and resets in imports of up to 100,000 lines. slow/stalls.stet tries clients that stall, and is run by hand, since it takes over a minute.
 - The built server with 200,000 profiles and eight clients (test/run.stet), with a million profiles and a million marks (test/marks.stet), with 50,000 corrections of a huge group's survivor (test/corrections.stet), with no room for another connection (test/connections.stet), with 36 busy or slow clients while its 40 MB of memory fills up (test/memory.stet), and with an import of 500,000 profiles that don't fit (test/warnings.stet).
 
 ## What's checked at run time

@@ -14,6 +14,7 @@ pub type BadLine = bad_command | bad_arguments | bad_id | bad_date | bad_name
 pub fn parse(line: [u8]) -> Request {
   claim never panics
   claim if succeeds { spells(line.words_n(4), result) }
+  claim if succeeds { is_change(line) == (result is :execute(_)) }
   claim if line.words_n(4) is ["LOOKUP" | "RECORD" | "MEMBERS", id] and is_id_word(id) { succeeds }
   claim if line.words_n(4) is ["MERGE" | "APART" | "RELEASE" | "PREVIEW" | "MEMBERS", a, b]
       and is_id_word(a)
@@ -42,6 +43,11 @@ pub fn parse(line: [u8]) -> Request {
       | ["LOOKUP" | "RECORD" | "PREVIEW" | "MEMBERS", ..] => fail BadLine.bad_arguments
     else => fail BadLine.bad_command
   }
+}
+
+// Whether the line's command is a change, even if the rest of it is malformed.
+pub fn is_change(line: [u8]) -> Bool {
+  line.words_n(4) is ["ADD" | "CORRECT" | "MERGE" | "APART" | "RELEASE", ..]
 }
 
 // Whether the request is the one that these words ask for.
