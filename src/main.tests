@@ -929,6 +929,36 @@ test "a corrected date can give a group another survivor, also after each kind o
   })
 }
 
+test "a correction's line names the survivors if it changed who survives" {
+  with_server(() => {
+    check_replies("import", [
+      ("ADD R-7 1998-06-12 Ann Marie Lee", "OK"),
+      ("ADD E-2 2015-10-03 Ann Lee", "OK"),
+      ("ADD D-5 2012-03-01 A. Lee", "OK"),
+      ("MERGE E-2 R-7", "OK R-7"),
+      ("MERGE D-5 R-7", "OK R-7"),
+    ])
+
+    since = checkpoint()
+    check_replies("staff", [
+      ("CORRECT E-2 1915-10-03 Ann Lee", "OK"),
+      ("CORRECT E-2 2015-10-03 Ann Lee", "OK"),
+      ("CORRECT R-7 1999-06-12 Ann Marie Lee", "OK"),
+      ("CORRECT E-2 2015-10-03 Ann M. Lee", "OK"),
+      ("CORRECT R-7 2012-03-01 Ann Marie Lee", "OK"),  // It ties with D-5.
+      ("LOOKUP E-2", "OK D-5 2012-03-01 A. Lee"),
+    ])
+
+    expect since.log_lines().map(line => copy line.trim_prefix("info: corrected ")) == [
+      `id="E-2" old_date="2015-10-03" new_date="1915-10-03" survivor="E-2" former_survivor="R-7"`,
+      `id="E-2" old_date="1915-10-03" new_date="2015-10-03" survivor="R-7" former_survivor="E-2"`,
+      `id="R-7" old_date="1998-06-12" new_date="1999-06-12"`,
+      `id="E-2" old_date="2015-10-03" new_date="2015-10-03"`,
+      `id="R-7" old_date="1999-06-12" new_date="2012-03-01" survivor="D-5" former_survivor="R-7"`,
+    ]
+  })
+}
+
 test "a correction that's unconfirmed is logged with its identifier, and no name" {
   with_server(() => {
     import_profiles()
