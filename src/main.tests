@@ -1049,6 +1049,37 @@ test "so do clients with any requests" (a: [Step; 4], b: [Step; 4], c: [Step; 4]
   })
 }
 
+// Returns who lost their place in this line of the log, and to whom.
+fn succession(line: Str) -> (Text, Text)? {
+  if line.contains(" former_survivor=") {
+    (field(line, "former_survivor"), field(line, "survivor"))
+  } else if line.contains(" absorbed=") {
+    (try absorbed_ids(line).first(), field(line, "survivor"))
+  } else {
+    none
+  }
+}
+
+// This knows nothing of who should survive, so it holds for any request that can change that.
+test "whoever follows the log has the survivors that lookups give" (clients: [[Step; 6]; 3]) {
+  with_server(() => {
+    _ = add_five() + run_in_turn("staff", [:add(12, 1992)])
+    since = checkpoint()
+    _ = run_in_turn("staff", [:merge(7, 8), :merge(9, 10), :merge(10, 11)])
+    _ = run_clients("client", clients.map(steps => steps.list()))
+
+    var followed = List.filled_by(6, i => "{7 + i}")
+    for (former, survivor) in since.log_lines().filter_map(line => succession(line)) {
+      expect followed.has(former) and former != survivor
+      followed = followed.map(each => if each == former { survivor } else { each })
+    }
+
+    for i, survivor in followed {
+      expect send("door", "LOOKUP {7 + i}").starts_with("OK {survivor} ")
+    }
+  })
+}
+
 fn send_at_once(first: Str, second: Str) -> (Text, Text) {
   simulate(only: [], () => tasks.all(() => send("first", first), () => send("second", second)))
 }

@@ -131,7 +131,13 @@ pub fn Model.log_line(self, step: Step) -> Text? {
   if step is :correct(id, year, spelling) {
     was = try (try @group_of(id)).first_where(record => record.1 == id)
     if was == (year, id, name_of(id, spelling)) { return none }
-    return "info: corrected id=\"{id}\" old_date=\"{was.0}-06-01\" new_date=\"{year}-06-01\""
+    line = "info: corrected id=\"{id}\" old_date=\"{was.0}-06-01\" new_date=\"{year}-06-01\""
+
+    var corrected = copy self
+    _ = corrected.reply_to(step)
+    (former, survivor) = ((try @group_of(id))[0].1, (try corrected.group_of(id))[0].1)
+    if survivor == former { return line }
+    return "{line} survivor=\"{survivor}\" former_survivor=\"{former}\""
   }
 
   :merge(a, b) = step else return none
