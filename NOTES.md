@@ -1,8 +1,5 @@
 # Notes
 
-## Open question
-Should correcting a date change who survives in a group that's already merged? The ticket for `CORRECT` doesn't say. For now it does, since rule 2 must always hold, and otherwise the survivor would depend on whether the correction or the merge came first. So a correction can change what the group's other identifiers look up, and its log line doesn't say so.
-
 ## Rules that must always hold
 1. Every identifier that was ever added looks up exactly one surviving profile, and the survivor's own identifier looks up itself.
 2. The survivor is the earliest record of those that were merged, going by corrected dates, and the lowest identifier breaks a tie. It doesn't matter which was named first, or who clicked first.
@@ -18,6 +15,7 @@ Should correcting a date change who survives in a group that's already merged? T
 12. A confirmed correction stands, also after a crash, until that profile is corrected again.
 13. A correction alters no other profile's date or name, joins and separates nobody, and leaves every mark standing.
 14. A cut-off warning's count is true: those lines were handled, and no later one ever runs.
+15. A `corrected` line names survivors exactly when the survivor changed, and names the right two.
 
 ## Other rules
 - The importer gives each profile its identifier. A shorter identifier is lower, and those of one length go by ASCII order. So `9` is below `10` and `R-9` is below `R-10`, but `zed` is also below `anna`, and `8` is below `007`.
@@ -42,5 +40,5 @@ Should correcting a date change who survives in a group that's already merged? T
 - The saved data is the record of merges, and the log needn't be a complete one. A merge never waits for its line, and the rules below say when a line is lost.
 - A merge is logged once it's saved, so a crash can lose the lines of the merges that it hadn't answered yet. One that's answered `ERR unconfirmed` is logged as `unconfirmed merge`, with the two identifiers that it named. If it did take effect, sending it again logs `already merged`, so no line says whom it absorbed.
 - A new mark is logged as `kept apart`, and a withdrawn one as `released`, with the two identifiers in the request's order. Neither is logged if nothing changed, and nor is `ERR kept_apart`. Their lines can be lost as a merge's can. One that's answered `ERR unconfirmed` is logged as `unconfirmed mark` or `unconfirmed release`, since sending it again logs nothing if it did take effect.
-- A correction that changes something is logged as `corrected`, with the identifier, the old date and the new date. Its line can be lost as a merge's can. One that's answered `ERR unconfirmed` is logged as `unconfirmed correction`, with the identifier. No name is ever logged.
+- A correction that changes something is logged as `corrected`, with the identifier, the old date and the new date, and then `survivor` and `former_survivor` if it changed who survives. Its line can be lost as a merge's can. One that's answered `ERR unconfirmed` is logged as `unconfirmed correction`, with just the identifier. If it did take effect, no line says who survives, so whoever follows the log has to look that identifier up. No name is ever logged.
 - If standard error is a pipe or a socket whose reader falls behind, up to 1 MB of lines wait, and a crash loses them. Past that, lines are dropped, even those of confirmed merges, and one line says how many. Warnings share that room, and each connection's first refusal is always logged, as is its being cut off. So 15,000 to 20,000 refused connections, or about 30,000 that are cut off, can fill it while the reader is stalled.

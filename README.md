@@ -22,7 +22,7 @@ The server logs the merge to standard error:
 
     info: merged survivor="R-7" absorbed="E-2" absorbed_count=1
 
-It logs a new mark as `kept apart` and a withdrawn one as `released`, each with its two identifiers. A correction is logged as `corrected`, with the identifier and the old and new dates, but no name. It also warns when a request gets `ERR unavailable`, and gives the cause. Each connection logs a cause at once, and then at most once in any ten seconds.
+It logs a new mark as `kept apart` and a withdrawn one as `released`, each with its two identifiers. A correction is logged as `corrected`, with the identifier and the old and new dates, but no name. If it gives the group another survivor, the line also has `survivor` and `former_survivor`. The server also warns when a request gets `ERR unavailable`, and gives the cause. Each connection logs a cause at once, and then at most once in any ten seconds.
 
 SIGTERM or Ctrl-C stops it. After a crash, start the same build again and stop it cleanly before you upgrade. Once a name with a direction mark is saved, a build that refuses those marks can't load the data. Nor can a build without `APART`, while the data holds a pair that's kept apart.
 
@@ -84,7 +84,7 @@ All the proofs assume that memory doesn't run out, and that Stet's libraries do 
 - A merge succeeds unless an identifier is unknown (`unknown_id`), or a mark stands between the two groups (`kept_apart`, with the lowest such mark). It gives both groups the chosen survivor, names that one, and affects nobody else.
 - Only `APART` of a pair marks it, and only `RELEASE` of that pair ends the mark. Both succeed unless an identifier is unknown (`unknown_id`), or `APART` names one person (`same_person`). Neither changes a profile or a survivor.
 - A request that gets one of those four errors changes nothing. Nor does a repeated addition, a correction to what the profile already has, or a merge of a profile with itself or within one group.
-- The facts that a change hands over for the log are true: whether a mark, a release or a correction changed anything, a correction's old date, and how many identifiers a merge gave a new survivor. A merge also lists those, or 15 if there are more, each once and beginning with their former survivor.
+- The facts that a change hands over for the log are true: whether a mark, a release or a correction changed anything, a correction's old date, whether it changed its group's survivor and if so from whom to whom, and how many identifiers a merge gave a new survivor. A merge also lists those, or 15 if there are more, each once and beginning with their former survivor.
 
 That a change which gets `ERR unavailable` leaves no trace is only tested.
 
@@ -119,7 +119,7 @@ That every other error is sent under its right name, including `ERR unconfirmed`
 ## What's only tested
 - Which characters are allowed: each byte in an identifier, each Unicode character in a name (alone, between letters and between direction marks), and several kinds of invalid UTF-8.
 - That a name comes back as it was sent after a power failure or a clean restart.
-- That replies come in order, and that they and the log agree with a plain model across restarts. The log of four concurrent clients is enough to rebuild their groups.
+- That replies come in order, and that they and the log agree with a plain model across restarts. The log of four concurrent clients is enough to rebuild their groups, and a reader who follows merges and corrections there has the survivors that lookups give.
 - That concurrent clients get answers that some sequential order explains, compared with the same model.
 - That a page of members agrees with a sort of the whole group.
 - That what clients were told, of merges, marks and corrections, survives crashes, power failures, disk faults and snapshots. Through crashes and disk faults, a confirmed merge is logged once, and a logged merge is kept.

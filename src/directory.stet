@@ -94,6 +94,11 @@ pub data Merge {
   absorbed_count: Size,
 }
 
+// What a correction did. It has a succession only if it gave its group another survivor.
+pub data Correction { old_date: time.Date, succession: Succession? }
+
+pub data Succession { survivor: Id, former_survivor: Id }
+
 // What a merge would do.
 pub data Preview { survivor: Id, absorbed_count: Size }
 
@@ -111,6 +116,15 @@ pub spec fn Merge.accounts_for(self, before: Directory, after: Directory) -> Boo
         and before.look_up(id)?.id == @absorbed[0]
         and after.look_up(id)?.id == @survivor
     }
+}
+
+// Whether this names id's two survivors if they differ between `before` and `after`, and only then.
+pub spec fn Correction.names_survivors(self, id: Id, before: Directory, after: Directory) -> Bool {
+  (was, now) = (before.look_up(id)?.id, after.look_up(id)?.id)
+  match @succession {
+    some(change) => was != now and was == change.former_survivor and now == change.survivor
+    none => was == now
+  }
 }
 
 spec fn is_absorbed(id: Id, before: Directory, after: Directory) -> Bool {
@@ -202,12 +216,18 @@ pub fn Directory.add(edit self, profile: Profile) {
 }
 
 // Replaces the date and name of the profile with this identifier, which may give its group another
-// survivor. Returns the date that it had, or none if nothing changed.
-pub fn Directory.correct(edit self, profile: Profile) -> time.Date? {
+// survivor. Returns none if nothing changed.
+pub fn Directory.correct(edit self, profile: Profile) -> Correction? {
   claim match (old self).record(profile.id) {
     none => fails :unknown_id and identical(self, old self)
     some(earlier) if earlier == profile => succeeds and result is none and identical(self, old self)
-    some(earlier) => succeeds and result == earlier.recorded and @record(profile.id) == profile
+    some(earlier) => {
+      succeeds
+        and result is some(correction)
+        and correction.old_date == earlier.recorded
+        and correction.names_survivors(profile.id, old self, self)
+        and @record(profile.id) == profile
+    }
   }
 
   claim every id: Id { id == profile.id or @record(id) == (old self).record(id) }
@@ -217,9 +237,18 @@ pub fn Directory.correct(edit self, profile: Profile) -> time.Date? {
   if @profiles[position] == profile { return none }
 
   old_date = @profiles[position].recorded
+  former = @survivor_of(position)
   @profiles[position] = profile
-  @survivors[@groups.find(position)] = @leaders.elect(position, @groups, @profiles)
-  old_date
+  survivor = @leaders.elect(position, @groups, @profiles)
+  @survivors[@groups.find(position)] = survivor
+  if survivor == former { return Correction { old_date, succession: none } }
+
+  succession = Succession {
+    survivor: @profiles[survivor].id,
+    former_survivor: @profiles[former].id,
+  }
+
+  Correction { old_date, succession }
 }
 
 // Decides a merge, for both `preview` and `merge`. Returns the positions of the two groups'

@@ -2,9 +2,8 @@
 // gets its answer only once all that the answer depends on is saved.
 import bytes { Bytes }
 import error
-import time
 import server/state_machine
-import ./directory { Directory, is_pair, Members, Merge, Preview, Refusal }
+import ./directory { Correction, Directory, is_pair, Members, Merge, Preview, Refusal }
 import ./marks { Mark }
 import ./profile { choose_survivor, Id, Profile }
 
@@ -15,7 +14,7 @@ pub type Answer =
   | merged(Merge)
   | marked(is_new: Bool)
   | released(was_marked: Bool)
-  | corrected(old_date: time.Date?)  // This is none if nothing changed.
+  | corrected(Correction?)  // This is none if nothing changed.
 
 Command is Bytes
 
@@ -144,7 +143,9 @@ fn execute(edit directory: Directory, command: Command) -> Answer {
       }
       some(earlier) => {
         succeeds
-          and result == :corrected(earlier.recorded)
+          and result is :corrected(some(correction))
+          and correction.old_date == earlier.recorded
+          and correction.names_survivors(profile.id, before, directory)
           and is_correction(profile, before, directory)
       }
     }

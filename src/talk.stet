@@ -3,10 +3,10 @@ import error
 import logging
 import net
 import tasks
-import time
 import server/config
 import server/listener
 import server/state_machine
+import ./directory { Correction }
 import ./engine { Engine }
 import ./profile { Id, Profile }
 import ./protocol { BadLine, Reply, Request }
@@ -200,8 +200,8 @@ fn log_outcome(request: Request, reply: Reply, edit warnings: Warnings) {
     :answered(:released(was_marked)) => if was_marked and request is :execute(:release(a, b)) {
       logging.log(:info, "released", fields: [("a", "{a}"), ("b", "{b}")])
     }
-    :answered(:corrected(some(old_date))) => if request is :execute(:correct(profile)) {
-      log_correction(profile, old_date)
+    :answered(:corrected(some(correction))) => if request is :execute(:correct(profile)) {
+      log_correction(profile, correction)
     }
     :failed(failure) => {
       if not failure.had_no_effect() {
@@ -215,12 +215,19 @@ fn log_outcome(request: Request, reply: Reply, edit warnings: Warnings) {
 }
 
 // Names are kept out of the log.
-fn log_correction(profile: Profile, old_date: time.Date) {
-  logging.log(:info, "corrected", fields: [
+fn log_correction(profile: Profile, correction: Correction) {
+  var fields: List<(LogLine, LogLine)> = [
     ("id", "{profile.id}"),
-    ("old_date", "{old_date}"),
+    ("old_date", "{correction.old_date}"),
     ("new_date", "{profile.recorded}"),
-  ])
+  ]
+
+  if correction.succession is some(change) {
+    fields.push(("survivor", "{change.survivor}"))
+    fields.push(("former_survivor", "{change.former_survivor}"))
+  }
+
+  logging.log(:info, "corrected", fields)
 }
 
 // If the change did take effect, sending it again finds nothing to do, so this is its only line.
