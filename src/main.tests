@@ -1,4 +1,5 @@
 // These tests run the real main on a simulated network, disk and clock.
+import codec
 import concurrency_check { Call, Timing }
 import random
 import tasks
@@ -147,6 +148,65 @@ test "a name keeps its marks of text direction, but needs more than those" {
     expect send("later", "ADD X-2 2001-06-01 {"a".repeat(510)}\u{200f}") == "ERR bad_name"
     expect send("later", "ADD X-2 2001-06-01 {"a".repeat(509)}\u{200f}") == "OK"
     expect send("later", "ADD X-3\u{200f} 2001-06-01 Ann Lee") == "ERR bad_id"
+  })
+}
+
+test "an invisible name is refused, but its characters may stand beside others" {
+  with_server(() => {
+    check_replies("staff", [
+      ("ADD D-5 2012-03-01 A. Lee", "OK"),
+      ("CORRECT D-5 2012-03-01 \u{200b}", "ERR bad_name"),
+      ("RECORD D-5", "OK D-5 2012-03-01 A. Lee"),
+      ("ADD X-1 2001-06-01 \u{a0}", "ERR bad_name"),
+      ("ADD X-1 2001-06-01 \u{3000}", "ERR bad_name"),
+      ("ADD X-1 2001-06-01 \u{feff}", "ERR bad_name"),
+      ("ADD X-1 2001-06-01 \u{200f}\u{200b}", "ERR bad_name"),
+      ("ADD X-1 2001-06-01 \u{ad} \u{2060}", "ERR bad_name"),
+      ("ADD X-1 2001-06-01", "ERR bad_arguments"),
+      ("ADD Z-1 1990-01-01 Ann\u{a0}Lee\u{200b}", "OK"),
+      ("RECORD Z-1", "OK Z-1 1990-01-01 Ann\u{a0}Lee\u{200b}"),
+    ])
+  })
+}
+
+// The snapshot that a build which accepted invisible names left at a clean stop, in hex.
+const invisible_names_snapshot = """
+  0a0a0a0a0a0a0a0a0a0a0a0a0a0a0a0a0a0a0a0a0a0a0a0a0a0a0a0a0a0a0a0a0a0a0a0a0a0a0a0a
+  0a0a0a0a0a0a33343132383239363935202332203138340a0a3330393631343130383320302052c1
+  9a8c83df30da4ed85d42c2a019891c434e2d31c19a8c83df30da4ed85d43e2808b19891c434e2d32
+  c19a8c83df30da4ed85d46c2ad20e281a019891c434e2d33c19a8c83df30da4ed85d46e2808fefbb
+  bf19891c434e2d340a0a323138343231333439362031200a
+  """
+
+test "an invisible name that's already saved loads, comes back unchanged and can be corrected" {
+  saved: List<Text> = [
+    "N-1 1990-01-01 \u{a0}",
+    "N-2 1990-01-01 \u{200b}",
+    "N-3 1990-01-01 \u{ad} \u{2060}",
+    "N-4 1990-01-01 \u{200f}\u{feff}",
+  ]
+  snapshot = codec.from_hex(invisible_names_snapshot.replace("\n", "")) else panic("not hex")
+
+  with_server(() => {
+    send_sigterm()
+    scenarios.write_file("data/state_machine.0", "\n{"-".repeat(62)}\n")
+    scenarios.write_file("data/state_machine.1", snapshot)
+    for connection in ["upgraded", "after-kill", "after-stop"] {
+      start([])
+      expect send_all(connection, saved.map(profile => "LOOKUP {profile.cut(' ').0}"))
+        == saved.map(profile => "OK {profile}")
+
+      // This has the next stop write a snapshot of its own.
+      expect send(connection, "ADD {connection} 1990-01-01 Bo") == "OK"
+      if connection == "upgraded" { scenarios.kill() } else { send_sigterm() }
+    }
+
+    start([])
+    check_replies("staff", [
+      ("ADD N-1 1990-01-01 \u{a0}", "ERR bad_name"),
+      ("CORRECT N-1 1990-01-01 Ann Lee", "OK"),
+      ("LOOKUP N-1", "OK N-1 1990-01-01 Ann Lee"),
+    ])
   })
 }
 
