@@ -83,17 +83,18 @@ test "a separator ends an identifier, and is trimmed from a name" {
   }
 }
 
-type Kind = barred | mark | space | other
+type Kind = barred | mark | space | invisible | other
 
 // What README.md says about each code point in a name.
 table kind_of(point: Int) -> Kind {
-  0..=0x1f or 0x7f..=0x9f            => :barred
-  0x2028 or 0x2029                   => :barred
-  0x202a..=0x202e or 0x2066..=0x2069 => :barred
-  0x10fe80..=0x10feff                => :barred
-  0x61c or 0x200e or 0x200f          => :mark
+  0..=0x1f or 0x7f..=0x9f                     => :barred
+  0x2028 or 0x2029                            => :barred
+  0x202a..=0x202e or 0x2066..=0x2069          => :barred
+  0x10fe80..=0x10feff                         => :barred
+  0x61c or 0x200e or 0x200f                   => :mark
   0x20 or 0xa0 or 0x1680 or 0x2000..=0x200a or 0x202f or 0x205f or 0x3000 => :space
-  else                               => :other
+  0xad or 0x200b..=0x200d or 0x2060 or 0xfeff => :invisible
+  else                                        => :other
 }
 
 fn check_name(name: Str, is_allowed: Bool) {
@@ -111,19 +112,50 @@ test "a name keeps every character of Unicode but the barred ones" {
   }
 }
 
-test "a name with marks needs a character that's neither a mark nor a space" {
+test "a name with marks needs a character that isn't a mark, a space or invisible" {
   for point in 0..=0x10ffff {
     char = Char.of(u32(point)) else continue
     check_name("\u{200e}{char}\u{61c}\u{200f}", kind_of(point) is :other)
   }
 }
 
-// Saved data may hold such a name as a lone no-break space, and has to go on loading.
-test "any one character is a name, unless it's barred or a mark" {
+test "any one character is a name, unless it's barred, a mark, a space or invisible" {
   for point in 0x21..=0x10ffff {
     char = Char.of(u32(point)) else continue
-    check_name("{char}", kind_of(point) is :space | :other)
+    check_name("{char}", kind_of(point) is :other)
   }
+}
+
+// Earlier builds accepted these, and their data has to go on loading.
+test "a saved name may be invisible, unless it has marks and nothing else but spaces" {
+  for point in 0x21..=0x10ffff {
+    char = Char.of(u32(point)) else continue
+    expect (Name.of("{char}") is not none) == (kind_of(point) is :space | :invisible | :other)
+    expect (Name.of("\u{200e}{char}\u{61c}\u{200f}") is not none)
+      == (kind_of(point) is :invisible | :other)
+  }
+}
+
+const blanks: List<Char> = List
+  .filled_by(0x10000, point => point)
+  .filter(point => kind_of(point) is :mark | :space | :invisible)
+  .filter_map(point => Char.of(u32(point)))
+
+test "no mixture of blank characters is a name, but one letter anywhere makes it one" (
+  first: u8,
+  rest: [u8; 5],
+  size: u8,
+  letter_at: u8,
+) {
+  command = each("ADD", "CORRECT")
+  var chars = ([first] + rest[..size % 6]).map(n => "{blanks[n % blanks.size]}")
+  if chars.all(char => char == " ") { return }  // That's no name at all.
+  expect parse("{command} 7 1998-06-12 {chars.join("")}") fails :bad_name
+
+  chars.insert(letter_at % (chars.size + 1), "A")
+  name = chars.join("")
+  expect parse("{command} 7 1998-06-12 {name}") is :execute(:add(profile) | :correct(profile))
+    and profile.name == name.trim()
 }
 
 test "a name's size is counted in bytes" {
