@@ -16,6 +16,7 @@
 13. A correction alters no other profile's date or name, joins and separates nobody, and leaves every mark standing.
 14. A cut-off warning's count is true: those lines were handled, and no later one ever runs.
 15. A `corrected` line names survivors exactly when the survivor changed, and names the right two.
+16. Data from an earlier build that was stopped cleanly opens, with every name as it was.
 
 ## Other rules
 - The importer gives each profile its identifier. A shorter identifier is lower, and those of one length go by ASCII order. So `9` is below `10` and `R-9` is below `R-10`, but `zed` is also below `anna`, and `8` is below `007`.
@@ -26,7 +27,7 @@
 - Where a mark and a merge, or two merges, can't both stand, the first wins and the other is refused. A refused merge isn't remembered, so it has to be sent again after a release.
 - A preview reserves nothing, and doesn't say whether there's room to save the merge.
 - Each reply to `MEMBERS` shows the group as it is then. If it grows between two pages, the later one has the new size, but not the new members below `after`.
-- A name of nothing but direction marks and spaces is `ERR bad_name` whichever of Unicode's spaces (White_Space) it has, such as the no-break space. A name with no direction mark isn't refused for being invisible.
+- Repeating the import of a saved profile whose name is invisible gets `ERR bad_name`, and so does correcting its date without giving it a name.
 - Commands are in capitals, and spaces or tabs separate the words. A stray CR or form feed does too, though not inside a name. Lines end in LF or CR LF. A blank line is `ERR bad_command`.
 - Requests that are sent together aren't a transaction. One can fail while the later ones succeed.
 - A connection that's silent for 60 s is closed. If there's no room for another, it gets `ERR unavailable` and is closed. But if one has been open for 5 s and never sent a request, that happens to it instead.

@@ -33,6 +33,15 @@ fn is_only_marks(text: Str) -> Bool {
     and text.chars.any(char => is_direction_mark(char))
 }
 
+// A request can't give such a name. `Name` still allows one, since saved data may hold it.
+pub fn is_invisible(name: Str) -> Bool {
+  name.chars.all(char => {
+    char.is_space()
+      or is_direction_mark(char)
+      or char is '\u{ad}' | '\u{200b}'..='\u{200d}' | '\u{2060}' | '\u{feff}'
+  })
+}
+
 // Whether `a` survives a merge with `b`. The earliest record wins, and then the lowest identifier.
 pub fn outranks(a: Profile, b: Profile) -> Bool {
   if a.recorded != b.recorded { return a.recorded < b.recorded }

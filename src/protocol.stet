@@ -3,7 +3,7 @@ import time
 import server/state_machine
 import ./directory { Members, Refusal }
 import ./engine { Answer, Command, Finding, Query }
-import ./profile { Id, Name, Profile }
+import ./profile { Id, is_invisible, Name, Profile }
 
 pub type Request = state_machine.Call<Command, Query>
 pub type Reply = state_machine.Reply<Answer, Refusal, Finding>
@@ -25,7 +25,10 @@ pub fn parse(line: [u8]) -> Request {
   claim if line.words_n(4) is ["ADD" | "CORRECT", id, date, name]
       and name.trim().utf8() is some(text) {
     succeeds
-      == (is_id_word(id) and time.parsed_date(date) is not none and Name.of(text) is not none)
+      == (is_id_word(id)
+        and time.parsed_date(date) is not none
+        and Name.of(text) is not none
+        and not is_invisible(text))
   }
 
   match line.words_n(4) {
@@ -96,6 +99,7 @@ fn parse_id(word: [u8]) -> Id {
 
 fn parse_name(words: [u8]) -> Name {
   text = words.utf8() else fail BadLine.bad_name
+  if is_invisible(text) { fail BadLine.bad_name }
   Name.of(text) else fail BadLine.bad_name
 }
 
