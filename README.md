@@ -31,7 +31,7 @@ A million profiles take about 310 MB of memory, 7 s to import and just over a se
 Once there's data, set `DATA_THERE=1`, or a mistyped folder starts an empty server with only a warning. Send standard error to a file, since a pipe that's read slowly loses lines of the log (NOTES.md).
 
 ## The protocol
-Each request is a line of up to 1,024 bytes, and gets one line in reply, in order. You can send many without waiting, as long as you read the replies meanwhile. A change is on disk before it's confirmed, and every request is safe to send again. But `APART` and `RELEASE` undo each other, so the last one to arrive for a pair counts. So does the last `CORRECT` of a profile.
+Each request is a line of up to 1,024 bytes, and gets one line in reply, in order. You can send many without waiting, as long as you read the replies meanwhile. A change is on disk before it's confirmed. `APART` and `RELEASE` undo each other, so the last one to arrive for a pair counts. So does the last `CORRECT` of a profile. So not every request is safe to [send again](#sending-a-request-again).
 
 | Request | Reply |
 |-|-|
@@ -59,7 +59,16 @@ An identifier is 1 to 64 printable ASCII characters with no spaces, and case mat
 | `ERR bad_command`, `ERR too_long` | The line isn't a request. The server closes the connection. |
 | `ERR unfinished` | The client closed its sending side, or was silent for 60 s, in the middle of a line. That line isn't run, and the server closes the connection. |
 | `ERR unavailable` | Nothing was done, as when the disk or memory is full. Try later. |
-| `ERR unconfirmed` | The change may or may not have been saved. Send it again, and do the same if you get no reply. |
+| `ERR unconfirmed` | The change may or may not have been saved. The same goes if you get no reply. Read the next section before you send it again. |
+
+### Sending a request again
+A program may blindly repeat `LOOKUP`, `RECORD`, `PREVIEW`, `MEMBERS`, `ADD`, `MERGE` and `APART`. If the first one took effect, the repeat changes nothing, except that `APART` puts back a mark that a colleague has released since. That joins nobody, and the mark can be released again. A repeated `ADD` gets `ERR id_taken` if the profile has been corrected since.
+
+**`RELEASE` and `CORRECT` aren't safe to repeat blindly.** After `ERR unconfirmed` or no reply, staff should look first:
+- A repeated `RELEASE` withdraws a colleague's newer mark, and a merge can then join two people for good. Send `PREVIEW` of the pair first. If that's `OK`, there's nothing to release. If it's `ERR kept_apart`, the mark may be a new one, which the reply doesn't show. Look for a later `kept apart` or `unconfirmed mark` of the pair in the log, and check with colleagues, since the log can lose lines.
+- A repeated `CORRECT` undoes a colleague's later one. Send `RECORD` of that identifier first, and repeat the correction only if the record is still the one that you meant to replace.
+
+`CORRECT` always replaces both the date and the name. So **correcting a name from an old copy of the record puts back the old date,** which can change the survivor too. Start each correction from a fresh `RECORD`, and not from `LOOKUP`, which gives the survivor's date and name.
 
 ### When an import is cut off
 End every line, including a file's last, and read every reply before you close. Otherwise the import may stop short, and the server logs this, once at most for a connection:
@@ -123,6 +132,7 @@ That every other error is sent under its right name, including `ERR unconfirmed`
 - That a name comes back as it was sent after a power failure or a clean restart, and that an earlier build's data with invisible names loads.
 - That replies come in order, and that they and the log agree with a plain model across restarts. The log of four concurrent clients is enough to rebuild their groups, and a reader who follows merges and corrections there has the survivors that lookups give.
 - That concurrent clients get answers that some sequential order explains, compared with the same model.
+- That a repeated addition, merge or mark undoes nothing but a release, whatever came in between.
 - That a page of members agrees with a sort of the whole group.
 - That what clients were told, of merges, marks and corrections, survives crashes, power failures, disk faults and snapshots. Through crashes and disk faults, a confirmed merge is logged once, and a logged merge is kept.
 - That each connection logs each cause of `ERR unavailable` at once, and then at most once in ten seconds.

@@ -65,6 +65,34 @@ test "it doesn't matter whether corrections come before or after the merges" (
   for id in 7..=12 { expect early.look_up("{id}") == late.look_up("{id}") }
 }
 
+// README.md lets a program repeat these blindly.
+test "an addition, a merge or a mark that's sent again undoes nothing but a release" (
+  years: [Year; 6],
+  steps: List<Step>,
+) {
+  var directory = Directory.new(), confirmed = List<Step>()
+  for step in List.filled_by(6, i => Step.add(7 + i, years[i])) + steps {
+    if reply_to(edit directory, step).starts_with("OK") { confirmed.push(step) }
+  }
+
+  for step in confirmed {
+    if step is :release(_, _) | :correct(_, _, _) { continue }
+    var repeated = copy directory
+    _ = reply_to(edit repeated, step)
+    for a in 7..=12 {
+      for query in [Step.look_up(a), :record(a)] {
+        expect reply_to(edit repeated, query) == reply_to(edit directory, query)
+      }
+
+      for b in 7..=12 {
+        preview = reply_to(edit repeated, :preview(a, b))
+        expect preview == reply_to(edit directory, :preview(a, b))
+          or (step is :apart(_, _) and preview.starts_with("ERR kept_apart"))
+      }
+    }
+  }
+}
+
 test "a snapshot that contradicts itself stops the load" {
   sim.allow_panics(1)
   ann = Profile { id: "7", recorded: time.Date { year: 1998, month: 6, day: 12 }, name: "Ann" }
