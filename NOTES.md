@@ -42,4 +42,5 @@
 - A merge is logged once it's saved, so a crash can lose the lines of the merges that it hadn't answered yet. One that's answered `ERR unconfirmed` is logged as `unconfirmed merge`, with the two identifiers that it named. If it did take effect, sending it again logs `already merged`, so no line says whom it absorbed.
 - A new mark is logged as `kept apart`, and a withdrawn one as `released`, with the two identifiers in the request's order. Neither is logged if nothing changed, and nor is `ERR kept_apart`. Their lines can be lost as a merge's can. One that's answered `ERR unconfirmed` is logged as `unconfirmed mark` or `unconfirmed release`, since sending it again logs nothing if it did take effect.
 - A correction that changes something is logged as `corrected`, with the identifier, the old date and the new date, and then `survivor` and `former_survivor` if it changed who survives. Its line can be lost as a merge's can. One that's answered `ERR unconfirmed` is logged as `unconfirmed correction`, with just the identifier. If it did take effect, no line says who survives, so whoever follows the log has to look that identifier up. No name is ever logged.
+- If the log can't be written, as when its device is full, its lines are lost, even those of confirmed merges. Requests are answered as usual. Once it can be written again, one line says how many were lost.
 - If standard error is a pipe or a socket whose reader falls behind, up to 1 MB of lines wait, and a crash loses them. Past that, lines are dropped, even those of confirmed merges, and one line says how many. Warnings share that room, and each connection's first refusal is always logged, as is its being cut off. So 15,000 to 20,000 refused connections, or about 30,000 that are cut off, can fill it while the reader is stalled.

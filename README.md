@@ -28,7 +28,7 @@ SIGTERM or Ctrl-C stops it. After a crash, start the same build again and stop i
 
 A million profiles take about 310 MB of memory, 7 s to import and just over a second to load. A million pairs that are kept apart add about 400 MB, 4 to 7 s and another second. Merging them all then takes up to about 20 s and, while it runs, 400 MB more. The longest identifiers raise the peak to 1.5 GB. A million corrections take about 7 s, or a minute if all the profiles are in one group.
 
-Once there's data, set `DATA_THERE=1`, or a mistyped folder starts an empty server with only a warning. Send standard error to a file, since a pipe that's read slowly loses lines of the log (NOTES.md).
+Once there's data, set `DATA_THERE=1`, or a mistyped folder starts an empty server with only a warning. Send standard error to a file, and keep room on its device. The log loses lines, even those of confirmed merges, if it's a pipe that's read slowly or a file that can't be written, as on a full device. A crash can lose some too (NOTES.md).
 
 ## The protocol
 Each request is a line of up to 1,024 bytes, and gets one line in reply, in order. You can send many without waiting, as long as you read the replies meanwhile. A change is on disk before it's confirmed. `APART` and `RELEASE` undo each other, so the last one to arrive for a pair counts. So does the last `CORRECT` of a profile. So not every request is safe to [send again](#sending-a-request-again).
