@@ -31,7 +31,7 @@
 - Commands are in capitals, and spaces or tabs separate the words. A stray CR or form feed does too, though not inside a name. Lines end in LF or CR LF. A blank line is `ERR bad_command`.
 - Requests that are sent together aren't a transaction. One can fail while the later ones succeed.
 - A connection that's silent for 60 s is closed. If there's no room for another, it gets `ERR unavailable` and is closed. But if one has been open for 5 s and never sent a request, that happens to it instead.
-- A connection whose first line looks like HTTP, even `MERGE / HTTP/1.1`, is closed with no reply, so that a web page can't send commands. A first line that has no ending yet is unfinished like any other, whatever it looks like.
+- A connection whose first line looks like HTTP, even `MERGE / HTTP/1.1`, is closed with no reply, so that a web page can't send commands. But one that stops before that line's CR or LF can't be told yet, and gets `ERR unfinished`.
 - For a cut-off warning, any `ADD`, `CORRECT`, `MERGE`, `APART` or `RELEASE` line is a change that was handled, even if it was refused, malformed or had nothing to do. The warning doesn't say which client it was.
 - A reply is delivered once the client's system has accepted it, whether or not the client reads it. Replies can't be delivered if none is accepted for 60 s. So a client that has sent a change and closed its sending side keeps its place until it has taken its replies, or for that long.
 - When the disk or memory is nearly full, every change gets `ERR unavailable`, even a release, or a correction that would change nothing. Lookups, previews, lists of members and records go on. Memory is nearly full at 70% of its limit, which is `STET_MEMORY`, or else all that the container or the machine has.
