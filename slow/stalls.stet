@@ -4,7 +4,6 @@
 //     PROGRAM=PROJECT/tmp/main PORT=7401 stet run PROJECT/slow/stalls.stet
 import exec
 import net
-import settings
 import tasks
 import /test/harness {
   connect_and_send, cut_offs, log_file, read_to_end, start_server, stop_cleanly,
@@ -16,13 +15,12 @@ fn backlog(lines: Size) -> Text {
 }
 
 fn main() {
-  port = settings.port("PORT") else panic("PORT isn't set")
-  server = start_server(port, exec.Start { error: :file(log_file, :truncate) })
+  server = start_server(exec.Start { error: :file(log_file, :truncate) })
 
-  unfinished = connect_and_send(port, "MERGE L-1 L-1")
-  finished = connect_and_send(port, "ADD L-1 2000-01-01 One\n")
-  not_reading = connect_and_send(port, backlog(401))
-  half_closed = connect_and_send(port, backlog(402))
+  unfinished = connect_and_send("MERGE L-1 L-1")
+  finished = connect_and_send("ADD L-1 2000-01-01 One\n")
+  not_reading = connect_and_send(backlog(401))
+  half_closed = connect_and_send(backlog(402))
   Net.shutdown(half_closed)
 
   _ = tasks.sleep(58s)

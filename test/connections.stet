@@ -2,15 +2,14 @@
 // to be turned away with nothing done, and those that use their place have to keep it.
 import exec
 import net
-import settings
 import tasks
-import ./harness { ask, receive, start_server, stop_cleanly }
+import ./harness { ask, connect, receive, start_server, stop_cleanly }
 
 const max_files = 64
 
 // Returns a new connection that has added profile n, or none if the server had no room for it.
-fn join(port: net.Port, n: Int) -> net.Conn? {
-  connection = net.connect("127.0.0.1", port)
+fn join(n: Int) -> net.Conn? {
+  connection = connect()
   reply = ask(connection, "ADD {n} 1998-06-12 Ann")
   if reply == "OK\n" { return connection }
   if reply != "ERR unavailable\n" { panic("a new client was told {reply}") }
@@ -19,9 +18,9 @@ fn join(port: net.Port, n: Int) -> net.Conn? {
 }
 
 // The server takes a moment to notice that a client has left, and gives a silent one 5 s.
-fn join_soon(port: net.Port, n: Int) -> net.Conn {
+fn join_soon(n: Int) -> net.Conn {
   for _ in 0..200 {
-    if join(port, n) is some(connection) { return connection }
+    if join(n) is some(connection) { return connection }
     _ = tasks.sleep(100ms)
   }
 
@@ -29,13 +28,12 @@ fn join_soon(port: net.Port, n: Int) -> net.Conn {
 }
 
 fn main() {
-  port = settings.port("PORT") else panic("PORT isn't set")
   files = exec.ResourceLimit { resource: :files, soft: max_files, hard: max_files }
-  server = start_server(port, exec.Start { limits: [files] })
+  server = start_server(exec.Start { limits: [files] })
 
-  silent = net.connect("127.0.0.1", port)
+  silent = connect()
   var admitted = List<net.Conn>()
-  while join(port, admitted.size) is some(connection) {
+  while join(admitted.size) is some(connection) {
     admitted.push(connection)
     if admitted.size == max_files { panic("no client was turned away") }
   }
@@ -49,14 +47,14 @@ fn main() {
   }
 
   // A client that has never sent a request gives way, and so does one that leaves.
-  admitted.push(join_soon(port, turned_away))
+  admitted.push(join_soon(turned_away))
   goodbye = receive(silent)
   if goodbye != "ERR unavailable\n" or receive(silent) != "" {
     panic("the silent client was told {goodbye}, or wasn't closed")
   }
 
   _ = admitted.pop()
-  _ = join_soon(port, turned_away)
+  _ = join_soon(turned_away)
 
   admitted.clear()
   stop_cleanly(server)

@@ -1,8 +1,6 @@
 // Checks the built server with one group of 300,000 profiles, whose survivor is corrected again and
 // again while the group grows. If each correction searched the group, this would run for minutes.
 import exec
-import net
-import settings
 import ./harness { check, start_server, stop_cleanly }
 
 const profiles = 300_000
@@ -17,22 +15,21 @@ fn mended(n: Int) -> Text {
   "{n} 2012-03-01 {"Dr Person {n}".pad_end(if n % 100 == 0 { 512 } else { 0 }, '.')}"
 }
 
-fn check_answers(port: net.Port) {
-  check(port, clients, profiles, n => ("LOOKUP {n}", "OK {mistyped(corrected)}"))
-  check(port, clients, profiles, n => {
+fn check_answers() {
+  check(clients, profiles, n => ("LOOKUP {n}", "OK {mistyped(corrected)}"))
+  check(clients, profiles, n => {
     ("RECORD {n}", "OK {if n < corrected { mended(n) } else { mistyped(n) }}")
   })
 }
 
 fn main() {
-  port = settings.port("PORT") else panic("PORT isn't set")
   options = exec.Start { error: :file("server.log", :truncate) }
-  first = start_server(port, options)
-  check(port, clients, profiles, n => ("ADD {mistyped(n)}", "OK"))
-  check(port, clients, profiles - corrected, n => ("MERGE 0 {corrected + n}", "OK 0"))
+  first = start_server(options)
+  check(clients, profiles, n => ("ADD {mistyped(n)}", "OK"))
+  check(clients, profiles - corrected, n => ("MERGE 0 {corrected + n}", "OK 0"))
 
   // The next survivor joins the group just before it's needed.
-  check(port, 1, 3 * corrected, i => {
+  check(1, 3 * corrected, i => {
     n = i / 3
     match i % 3 {
       0 => ("MERGE {n + 1} 0", "OK {n}")
@@ -42,11 +39,11 @@ fn main() {
   })
 
   _ = exec.stop(first, :kill, 30s)
-  after_kill = start_server(port, options)
-  check_answers(port)
+  after_kill = start_server(options)
+  check_answers()
   stop_cleanly(after_kill)
 
-  after_stop = start_server(port, options)
-  check_answers(port)
+  after_stop = start_server(options)
+  check_answers()
   stop_cleanly(after_stop)
 }

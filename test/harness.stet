@@ -3,17 +3,20 @@ import conns { Conns }
 import exec
 import io
 import net
+import settings
 import tasks
 
 pub const log_file = "server.log"
 
-pub fn start_server(
-  port: net.Port,
-  options: exec.Start = exec.Start {},
-  folder: Str = "data",
-) -> exec.Child {
+// The server listens here, and every client connects here.
+fn port() -> net.Port {
+  port = settings.port("PORT") catch _ { panic("PORT isn't a port") }
+  port else panic("PORT isn't set")
+}
+
+pub fn start_server(options: exec.Start = exec.Start {}, folder: Str = "data") -> exec.Child {
   program = Env.get("PROGRAM") else panic("PROGRAM isn't set")
-  command = exec.any_program(program, ["--listen", "127.0.0.1:{port}", "--data", folder])
+  command = exec.any_program(program, ["--listen", "127.0.0.1:{port()}", "--data", folder])
   :started(server) = exec.start(command, exec.Start { ..options, output: :pipe })
     else panic("the server didn't start")
   if Exec.stream(server, :output)?.next() is none { panic("the server didn't listen") }
@@ -45,8 +48,10 @@ pub fn read_to_end(connection: net.Conn) -> List<u8> {
   received
 }
 
-pub fn connect_and_send(port: net.Port, lines: Str) -> net.Conn {
-  connection = net.connect("127.0.0.1", port)
+pub fn connect() -> net.Conn { net.connect("127.0.0.1", port()) }
+
+pub fn connect_and_send(lines: Str) -> net.Conn {
+  connection = connect()
   if Net.write(connection, lines) is not :sent { panic("couldn't send") }
   connection
 }
@@ -58,12 +63,7 @@ pub fn ask(connection: net.Conn, request: Str) -> Text {
 
 // Sends `request(n)` for each n below `count`, dealt out among the clients, which all run at once.
 // Returns the replies by n.
-pub fn exchange(
-  port: net.Port,
-  clients: Size,
-  count: Size,
-  request: fn(Int) -> Text,
-) -> List<Text> {
+pub fn exchange(clients: Size, count: Size, request: fn(Int) -> Text) -> List<Text> {
   require clients > 0 and count % clients == 0
 
   var all = Conns<Int>.new(conns.Limits {
@@ -74,7 +74,7 @@ pub fn exchange(
   })
 
   for client in 0..clients {
-    if not all.add(client, net.connect("127.0.0.1", port)) { panic("couldn't add a client") }
+    if not all.add(client, connect()) { panic("couldn't add a client") }
     var lines = Text()
     for n in client..count by clients { lines.add("{request(n)}\n") }
     if all.send(client, lines) is not :queued { panic("couldn't send") }
@@ -95,8 +95,8 @@ pub fn exchange(
 }
 
 // Sends `count` requests, where `case` gives each one and its reply.
-pub fn check(port: net.Port, clients: Size, count: Size, case: fn(Int) -> (Text, Text)) {
-  for n, reply in exchange(port, clients, count, n => case(n).0) {
+pub fn check(clients: Size, count: Size, case: fn(Int) -> (Text, Text)) {
+  for n, reply in exchange(clients, count, n => case(n).0) {
     (request, expected) = case(n)
     if reply != expected { panic("{request} gave {reply}") }
   }

@@ -4,10 +4,9 @@ import error
 import exec
 import io
 import net
-import settings
 import tasks
 import ./harness {
-  ask, check, connect_and_send, cut_offs, log_file, read_to_end, receive, start_server,
+  ask, check, connect, connect_and_send, cut_offs, log_file, read_to_end, receive, start_server,
   stop_cleanly,
 }
 
@@ -40,22 +39,22 @@ fn additions(prefix: Str, count: Size) -> Text {
 }
 
 // Of `count` additions, exactly the first `saved` are known.
-fn check_saved(port: net.Port, prefix: Str, count: Size, saved: Int) {
-  check(port, 1, count, n => {
+fn check_saved(prefix: Str, count: Size, saved: Int) {
+  check(1, count, n => {
     ("LOOKUP {prefix}{n + 1}", if n < saved { "OK {profile(prefix, n)}" } else { "ERR unknown_id" })
   })
 }
 
-fn check_unread_import(port: net.Port) {
+fn check_unread_import() {
   count = 100_000
-  lines = warning_of(() => Net.close(connect_and_send(port, additions("p", count))))
-  check_saved(port, "p", count, lines)
-  check_no_warning(() => check(port, 1, count, n => ("ADD {profile("p", n)}", "OK")))
+  lines = warning_of(() => Net.close(connect_and_send(additions("p", count))))
+  check_saved("p", count, lines)
+  check_no_warning(() => check(1, count, n => ("ADD {profile("p", n)}", "OK")))
 }
 
-fn check_unfinished_line(port: net.Port) {
+fn check_unfinished_line() {
   lines = warning_of(() => {
-    connection = connect_and_send(port, "ADD L-1 2000-01-01 One\nADD L-2 2000-01-01 Tw")
+    connection = connect_and_send("ADD L-1 2000-01-01 One\nADD L-2 2000-01-01 Tw")
     Net.shutdown(connection)
     replies = read_to_end(connection)
     if replies != "OK\nERR unfinished\n".bytes { panic("the client got {replies.utf8_lossy()}") }
@@ -65,12 +64,12 @@ fn check_unfinished_line(port: net.Port) {
     panic("an unfinished second line was logged with lines={lines}")
   }
 
-  check(port, 1, 1, _ => ("LOOKUP L-2", "ERR unknown_id"))
+  check(1, 1, _ => ("LOOKUP L-2", "ERR unknown_id"))
 }
 
-fn check_reset_after_lookup(port: net.Port) {
+fn check_reset_after_lookup() {
   check_no_warning(() => {
-    connection = net.connect("127.0.0.1", port)
+    connection = connect()
     if ask(connection, "LOOKUP M-1") != "ERR unknown_id\n" { panic("a lookup failed") }
     net.reset(connection)
   })
@@ -80,13 +79,13 @@ fn check_reset_after_lookup(port: net.Port) {
 type Leaving = close | reset
 
 // The sizes are around a batch, a read of the socket and the sockets' buffers.
-fn check_every_leaving(port: net.Port) {
+fn check_every_leaving() {
   for count in [1, 2, 255, 256, 257, 1_000, 3_000, 20_000] {
     for leaving in Leaving.all {
       for tail in ["", "ADD"] {
         prefix = "{count}-{leaving.name}-{tail}-"
         lines = warning_of(() => {
-          connection = connect_and_send(port, additions(prefix, count) + tail)
+          connection = connect_and_send(additions(prefix, count) + tail)
           match leaving {
             :close => Net.close(connection)
             :reset => {
@@ -97,16 +96,16 @@ fn check_every_leaving(port: net.Port) {
         })
 
         if not (1 <= lines <= count) { panic("{prefix} was logged with lines={lines}") }
-        check_saved(port, prefix, count, lines)
+        check_saved(prefix, count, lines)
       }
     }
   }
 }
 
 // The client has sent all that it will, and its replies don't fit in its socket.
-fn connect_with_backlog(port: net.Port) -> net.Conn {
+fn connect_with_backlog() -> net.Conn {
   lines = "ADD long 2000-01-01 {"n".repeat(512)}\n{"LOOKUP long\n".repeat(500)}"
-  connection = connect_and_send(port, lines)
+  connection = connect_and_send(lines)
   Net.shutdown(connection)
   _ = tasks.sleep(1s)
   connection
@@ -116,14 +115,14 @@ fn read_backlog(connection: net.Conn) {
   if read_to_end(connection).count(byte => byte == '\n') != 501 { panic("replies were lost") }
 }
 
-fn check_late_readers(port: net.Port) {
-  check_no_warning(() => read_backlog(connect_with_backlog(port)))
-  _ = warning_of(() => Net.close(connect_with_backlog(port)))
+fn check_late_readers() {
+  check_no_warning(() => read_backlog(connect_with_backlog()))
+  _ = warning_of(() => Net.close(connect_with_backlog()))
 }
 
 // A stop neither waits for a late reader nor warns of it, and its replies still arrive.
-fn check_stop(port: net.Port, take server: exec.Child) {
-  connection = connect_with_backlog(port)
+fn check_stop(take server: exec.Child) {
+  connection = connect_with_backlog()
   before = io.read(log_file)
   stop_cleanly(server)
   if io.read(log_file) != before { panic("something was logged at the stop") }
@@ -131,12 +130,11 @@ fn check_stop(port: net.Port, take server: exec.Child) {
 }
 
 fn main() {
-  port = settings.port("PORT") else panic("PORT isn't set")
-  server = start_server(port, exec.Start { error: :file(log_file, :truncate) })
-  check_unread_import(port)
-  check_unfinished_line(port)
-  check_reset_after_lookup(port)
-  check_every_leaving(port)
-  check_late_readers(port)
-  check_stop(port, server)
+  server = start_server(exec.Start { error: :file(log_file, :truncate) })
+  check_unread_import()
+  check_unfinished_line()
+  check_reset_after_lookup()
+  check_every_leaving()
+  check_late_readers()
+  check_stop(server)
 }

@@ -1,8 +1,6 @@
 // Checks the built server with a million profiles and a million marks, of which one donor has
 // 100,000. If a merge, a preview, a release or a page took a search, this would run for hours.
 import exec
-import net
-import settings
 import ./harness { check, start_server, stop_cleanly }
 
 const profiles = 1_000_000
@@ -21,47 +19,46 @@ fn crowd_page(after: Int) -> Text {
   "OK {crowd}{ids.join("")}"
 }
 
-fn check_answers(port: net.Port) {
-  check(port, clients, crowd, n => ("PREVIEW {n} {donor}", "ERR kept_apart 0 {donor}"))
-  check(port, clients, crowd / 10, n => ("MEMBERS {n} {10 * n}", crowd_page(10 * n)))
-  check(port, clients, (profiles - crowd) / 2, i => {
+fn check_answers() {
+  check(clients, crowd, n => ("PREVIEW {n} {donor}", "ERR kept_apart 0 {donor}"))
+  check(clients, crowd / 10, n => ("MEMBERS {n} {10 * n}", crowd_page(10 * n)))
+  check(clients, (profiles - crowd) / 2, i => {
     n = crowd + 2 * i
     ("PREVIEW {n + 1} {rival(n)}", "ERR kept_apart {n} {rival(n)}")
   })
 }
 
 fn main() {
-  port = settings.port("PORT") else panic("PORT isn't set")
   options = exec.Start { error: :file("server.log", :truncate) }
-  first = start_server(port, options)
-  check(port, 1, 1, _ => ("ADD {donor} 1998-06-12 A friend", "OK"))
-  check(port, clients, profiles, n => ("ADD {n} 1998-06-12 Person {n}", "OK"))
-  check(port, clients, profiles, n => {
+  first = start_server(options)
+  check(1, 1, _ => ("ADD {donor} 1998-06-12 A friend", "OK"))
+  check(clients, profiles, n => ("ADD {n} 1998-06-12 Person {n}", "OK"))
+  check(clients, profiles, n => {
     (if n < crowd { "APART {donor} {n}" } else { "APART {n} {rival(n)}" }, "OK")
   })
 
   // The crowd is absorbed again and again as it grows, and the donor is refused at each step.
-  check(port, 1, 2 * crowd, i => {
+  check(1, 2 * crowd, i => {
     n = crowd - 1 - i / 2
     if i % 2 == 0 { return ("MERGE {crowd - 1} {n}", "OK {n}") }
     ("MERGE {donor} {crowd - 1}", "ERR kept_apart {donor} {n}")
   })
 
-  check(port, clients, (profiles - crowd) / 2, i => {
+  check(clients, (profiles - crowd) / 2, i => {
     n = crowd + 2 * i
     ("MERGE {n + 1} {n}", "OK {n}")
   })
 
   _ = exec.stop(first, :kill, 30s)
-  after_kill = start_server(port, options)
-  check_answers(port)
+  after_kill = start_server(options)
+  check_answers()
   stop_cleanly(after_kill)
 
-  after_stop = start_server(port, options)
-  check_answers(port)
+  after_stop = start_server(options)
+  check_answers()
 
   // Each release uncovers the next mark.
-  check(port, 1, 2 * crowd, i => {
+  check(1, 2 * crowd, i => {
     n = i / 2
     if i % 2 == 0 { return ("RELEASE {n} {donor}", "OK") }
     ("MERGE 0 {donor}", if n + 1 < crowd { "ERR kept_apart {n + 1} {donor}" } else { "OK 0" })

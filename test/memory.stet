@@ -3,8 +3,7 @@
 import error
 import exec
 import net
-import settings
-import ./harness { exchange, read_to_end, start_server, stop_cleanly }
+import ./harness { connect, exchange, read_to_end, start_server, stop_cleanly }
 
 const clients = 36     // The listener admits one for each MB.
 const lookups = 3_000  // for each client, whose socket can hold the requests but not the replies
@@ -17,17 +16,17 @@ fn profile(n: Int) -> Text { "{n} 1998-06-12 {"Person {n}".pad_end(400, '.')}" }
 // Adds profiles until even a lone merge is refused, and returns the additions' replies. The first
 // refusals come sooner than that, since an import's own buffers take memory while it runs.
 // `after_chunk` is given the replies so far.
-fn fill(port: net.Port, after_chunk: fn([Text]) fails error.Error) -> List<Text> {
+fn fill(after_chunk: fn([Text]) fails error.Error) -> List<Text> {
   var replies = List<Text>()
   while replies.size < max_profiles {
     first = replies.size
-    replies.append(exchange(port, 1, chunk_size, n => "ADD {profile(first + n)}"))
+    replies.append(exchange(1, chunk_size, n => "ADD {profile(first + n)}"))
     if replies.any(reply => reply is not "OK" | "ERR unavailable") {
       panic("an ADD got a wrong reply")
     }
 
     after_chunk(replies)
-    match exchange(port, 1, 1, _ => "MERGE 0 0")[0] {
+    match exchange(1, 1, _ => "MERGE 0 0")[0] {
       "OK 0" => {}
       "ERR unavailable" => if replies.has("ERR unavailable") { return replies }
       else => panic("a MERGE got a wrong reply")
@@ -38,8 +37,8 @@ fn fill(port: net.Port, after_chunk: fn([Text]) fails error.Error) -> List<Text>
 }
 
 // Only the profiles that were confirmed are there.
-fn check_lookups(port: net.Port, add_replies: [Text]) {
-  for i, reply in exchange(port, clients, clients * lookups, i => "LOOKUP {i % add_replies.size}") {
+fn check_lookups(add_replies: [Text]) {
+  for i, reply in exchange(clients, clients * lookups, i => "LOOKUP {i % add_replies.size}") {
     n = i % add_replies.size
     expected = if add_replies[n] == "OK" { "OK {profile(n)}" } else { "ERR unknown_id" }
     if reply != expected { panic("looking up {n} of {add_replies.size} gave {reply}") }
@@ -47,10 +46,10 @@ fn check_lookups(port: net.Port, add_replies: [Text]) {
 }
 
 // Every client sends all three commands together. The changes may be refused, but not the lookups.
-fn check_mixture(port: net.Port) {
+fn check_mixture() {
   requests: List<Text> = ["ADD {profile(0)}", "MERGE 0 0", "LOOKUP 0"]
   expected: List<Text> = ["OK", "OK 0", "OK {profile(0)}"]
-  for i, reply in exchange(port, clients, clients * 300, i => requests[i / clients % 3]) {
+  for i, reply in exchange(clients, clients * 300, i => requests[i / clients % 3]) {
     kind = i / clients % 3
     is_refused_change = reply == "ERR unavailable" and not requests[kind].starts_with("LOOKUP")
     if reply != expected[kind] and not is_refused_change { panic("{requests[kind]} gave {reply}") }
@@ -58,41 +57,41 @@ fn check_mixture(port: net.Port) {
 }
 
 // These profiles take about two thirds of the limit, so changes aren't refused yet.
-fn check_before_full(port: net.Port, options: exec.Start) {
-  server = start_server(port, options)
-  replies = exchange(port, 1, 37_000, n => "ADD {profile(n)}")
+fn check_before_full(options: exec.Start) {
+  server = start_server(options)
+  replies = exchange(1, 37_000, n => "ADD {profile(n)}")
   if replies.any(reply => reply != "OK") { panic("memory ran out too soon") }
-  check_lookups(port, replies)
+  check_lookups(replies)
   stop_cleanly(server)
 }
 
-fn check_busy_clients(port: net.Port, options: exec.Start) {
-  server = start_server(port, options, "busy")
-  replies = fill(port, so_far => {
+fn check_busy_clients(options: exec.Start) {
+  server = start_server(options, "busy")
+  replies = fill(so_far => {
     if so_far.size % (4 * chunk_size) == 0 {
-      check_lookups(port, so_far)
-      check_mixture(port)
+      check_lookups(so_far)
+      check_mixture()
     }
   })
 
   if replies.first_items(30_000).any(reply => reply != "OK") { panic("memory ran out too soon") }
-  check_lookups(port, replies)
+  check_lookups(replies)
   stop_cleanly(server)
 
   // What filled the memory has to load under the same limit.
-  restarted = start_server(port, options, "busy")
-  check_lookups(port, replies)
+  restarted = start_server(options, "busy")
+  check_lookups(replies)
   stop_cleanly(restarted)
 }
 
 // These clients ask while there's plenty of room, and only read the replies once it has all gone.
-fn check_slow_clients(port: net.Port, options: exec.Start, folder: Str, request: Str, reply: Str) {
-  server = start_server(port, options, folder)
-  import_reeds(port)
+fn check_slow_clients(options: exec.Start, folder: Str, request: Str, reply: Str) {
+  server = start_server(options, folder)
+  import_reeds()
   var waiting = List<net.Conn>()
-  _ = fill(port, so_far => {
+  _ = fill(so_far => {
     if so_far.size == 10 * chunk_size {
-      waiting = List.filled_by(clients, _ => net.connect("127.0.0.1", port))
+      waiting = List.filled_by(clients, _ => connect())
       for connection in waiting {
         if Net.write(connection, "{request}\n".repeat(lookups)) is not :sent {
           panic("couldn't send")
@@ -118,56 +117,51 @@ fn reed(n: Int) -> Text { n.zero_pad(64) }
 
 fn first_page() -> Text { "OK 16 {List.filled_by(15, reed).join(" ")}" }
 
-fn check_reply(port: net.Port, request: Str, expected: Str) {
-  reply = exchange(port, 1, 1, _ => request)[0]
+fn check_reply(request: Str, expected: Str) {
+  reply = exchange(1, 1, _ => request)[0]
   if reply != expected { panic("{request} gave {reply}") }
 }
 
-fn import_reeds(port: net.Port) {
-  for n in 0..18 {
-    check_reply(port, "ADD {reed(n)} 1998-06-12 John Reed", "OK")
-  }
+fn import_reeds() {
+  for n in 0..18 { check_reply("ADD {reed(n)} 1998-06-12 John Reed", "OK") }
 
-  for n in 1..16 {
-    check_reply(port, "MERGE {reed(0)} {reed(n)}", "OK {reed(0)}")
-  }
+  for n in 1..16 { check_reply("MERGE {reed(0)} {reed(n)}", "OK {reed(0)}") }
 
-  check_reply(port, "APART {reed(1)} {reed(16)}", "OK")
+  check_reply("APART {reed(1)} {reed(16)}", "OK")
 }
 
-fn check_looking(port: net.Port) {
+fn check_looking() {
   for (request, expected) in [
     ("MEMBERS {reed(0)}", first_page()),
     ("PREVIEW {reed(0)} {reed(16)}", "ERR kept_apart {reed(1)} {reed(16)}"),
     ("PREVIEW {reed(16)} {reed(17)}", "OK {reed(16)} 1"),
     ("RECORD {reed(1)}", "OK {reed(1)} 1998-06-12 John Reed"),
   ] {
-    for reply in exchange(port, clients, clients * lookups / 3, _ => request) {
+    for reply in exchange(clients, clients * lookups / 3, _ => request) {
       if reply != expected { panic("{request} gave {reply}") }
     }
   }
 }
 
-fn check_changes_when_full(port: net.Port, options: exec.Start) {
-  server = start_server(port, options, "marks")
-  import_reeds(port)
-  _ = fill(port, so_far => {
-    if so_far.size % (4 * chunk_size) == 0 { check_looking(port) }
+fn check_changes_when_full(options: exec.Start) {
+  server = start_server(options, "marks")
+  import_reeds()
+  _ = fill(so_far => {
+    if so_far.size % (4 * chunk_size) == 0 { check_looking() }
   })
 
-  check_reply(port, "APART {reed(16)} {reed(17)}", "ERR unavailable")
-  check_reply(port, "RELEASE {reed(1)} {reed(16)}", "ERR unavailable")
-  check_reply(port, "CORRECT {reed(1)} 1998-06-12 Jon Reed", "ERR unavailable")
-  check_looking(port)
+  check_reply("APART {reed(16)} {reed(17)}", "ERR unavailable")
+  check_reply("RELEASE {reed(1)} {reed(16)}", "ERR unavailable")
+  check_reply("CORRECT {reed(1)} 1998-06-12 Jon Reed", "ERR unavailable")
+  check_looking()
   stop_cleanly(server)
 }
 
 fn main() {
-  port = settings.port("PORT") else panic("PORT isn't set")
   options = exec.Start { settings: [exec.EnvVar { name: "STET_MEMORY", value: "40M" }] }
-  check_slow_clients(port, options, "slow", "LOOKUP 0", "OK {profile(0)}")
-  check_slow_clients(port, options, "slow-members", "MEMBERS {reed(0)}", first_page())
-  check_busy_clients(port, options)
-  check_before_full(port, options)
-  check_changes_when_full(port, options)
+  check_slow_clients(options, "slow", "LOOKUP 0", "OK {profile(0)}")
+  check_slow_clients(options, "slow-members", "MEMBERS {reed(0)}", first_page())
+  check_busy_clients(options)
+  check_before_full(options)
+  check_changes_when_full(options)
 }

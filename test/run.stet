@@ -1,8 +1,6 @@
 // Checks the built server at size, over real sockets and on a real disk. Several clients import
 // profiles and merge them all at once, and the result has to survive a kill and then a clean stop.
 import exec
-import net
-import settings
 import time
 import ./harness { start_server, stop_cleanly }
 
@@ -25,38 +23,35 @@ fn profile(n: Int) -> Text {
   "{id(n)} {date} {"Person {n}".pad_end(if n % 100 == 99 { 512 } else { 0 }, '.')}"
 }
 
-fn exchange(port: net.Port, request: fn(Int) -> Text) -> List<Text> {
-  harness.exchange(port, clients, profiles, request)
-}
+fn exchange(request: fn(Int) -> Text) -> List<Text> { harness.exchange(clients, profiles, request) }
 
-fn check_lookups(port: net.Port) {
-  for n, reply in exchange(port, n => "LOOKUP {id(n)}") {
+fn check_lookups() {
+  for n, reply in exchange(n => "LOOKUP {id(n)}") {
     if reply != "OK {profile(survivor(n))}" { panic("looking up {n} gave {reply}") }
   }
 }
 
 // This succeeds again only if each identifier has kept its own record, which a lookup may not show.
-fn import_profiles(port: net.Port) {
-  if exchange(port, n => "ADD {profile(n)}").any(reply => reply != "OK") { panic("an ADD failed") }
+fn import_profiles() {
+  if exchange(n => "ADD {profile(n)}").any(reply => reply != "OK") { panic("an ADD failed") }
 }
 
 fn main() {
-  port = settings.port("PORT") else panic("PORT isn't set")
-  first = start_server(port)
-  import_profiles(port)
+  first = start_server()
+  import_profiles()
 
   // Each profile is merged with the next in its group, and the last one with itself.
-  merges = exchange(port, n => "MERGE {id(n)} {id(min(n + 1, survivor(n)))}")
+  merges = exchange(n => "MERGE {id(n)} {id(min(n + 1, survivor(n)))}")
   if merges.any(reply => not reply.starts_with("OK ")) { panic("a MERGE failed") }
-  check_lookups(port)
+  check_lookups()
   _ = exec.stop(first, :kill, 30s)
 
-  after_kill = start_server(port)
-  check_lookups(port)
+  after_kill = start_server()
+  check_lookups()
   stop_cleanly(after_kill)
 
-  after_stop = start_server(port)
-  check_lookups(port)
-  import_profiles(port)
+  after_stop = start_server()
+  check_lookups()
+  import_profiles()
   stop_cleanly(after_stop)
 }

@@ -3,9 +3,8 @@
 import exec
 import io
 import net
-import settings
 import tasks
-import ./harness { ask, exchange, log_file, start_server, stop_cleanly }
+import ./harness { ask, connect, exchange, log_file, start_server, stop_cleanly }
 
 fn addition(n: Int) -> Text { "ADD {n} 2001-06-01 Person {n}" }
 
@@ -33,9 +32,9 @@ fn check_refused(connection: net.Conn) {
 }
 
 // Returns how many warnings the import caused, which is one unless the machine is slow.
-fn overfill(port: net.Port) -> Int {
+fn overfill() -> Int {
   began = Clock.monotonic()
-  replies = exchange(port, 1, 500_000, addition)
+  replies = exchange(1, 500_000, addition)
   allowed = 1 + (Clock.monotonic() - began).seconds() / 10
   if replies.any(reply => reply is not "OK" | "ERR unavailable") {
     panic("an ADD got a wrong reply")
@@ -47,21 +46,20 @@ fn overfill(port: net.Port) -> Int {
 }
 
 fn main() {
-  port = settings.port("PORT") else panic("PORT isn't set")
-  server = start_server(port, exec.Start {
+  server = start_server(exec.Start {
     error: :file(log_file, :truncate),
     settings: [exec.EnvVar { name: "STET_MEMORY", value: "60M" }],
   })
 
-  before = overfill(port)
+  before = overfill()
 
-  replies = exchange(port, 1, 20_000, n => addition(500_000 + n))
+  replies = exchange(1, 20_000, n => addition(500_000 + n))
   if replies.any(reply => reply != "ERR unavailable") { panic("an ADD wasn't refused") }
   check_warnings(before + 1)
-  check_refused(net.connect("127.0.0.1", port))
+  check_refused(connect())
   check_warnings(before + 2)
 
-  patient = net.connect("127.0.0.1", port)
+  patient = connect()
   check_refused(patient)
   _ = tasks.sleep(1s)
   check_refused(patient)
