@@ -138,7 +138,7 @@ That every other error is sent under its right name, including `ERR unconfirmed`
 - That each connection logs each cause of `ERR unavailable` at once, and then at most once in ten seconds.
 - That a connection is closed after 60 s of silence, or if it begins as HTTP.
 - Which endings get `ERR unfinished` or a cut-off warning, and that exactly the lines that it counts were handled. On the built server, test/imports.stet tries closes and resets in imports of up to 100,000 lines. slow/stalls.stet tries clients that stall, and is run by hand, since it takes over a minute.
-- The built server with 200,000 profiles and eight clients (test/run.stet), with a million profiles and a million marks (test/marks.stet), with 50,000 corrections of a huge group's survivor (test/corrections.stet), with no room for another connection (test/connections.stet), with 36 busy or slow clients while its 40 MB of memory fills up (test/memory.stet), and with an import of 500,000 profiles that don't fit (test/warnings.stet).
+- The built server with 200,000 profiles and eight clients (test/merges.stet), with a million profiles and a million marks (test/marks.stet), with 50,000 corrections of a huge group's survivor (test/corrections.stet), with no room for another connection (test/connections.stet), with 36 busy or slow clients while its 40 MB of memory fills up (test/memory.stet), and with an import of 500,000 profiles that don't fit (test/warnings.stet).
 
 ## What's checked at run time
 A snapshot that repeats an identifier with other details, names an unknown one, or both merges and marks a pair, stops the server as it loads. The server is proved not to produce such rows itself.

@@ -2,20 +2,14 @@
 // delivered. From an empty folder:
 //
 //     PROGRAM=PROJECT/tmp/main PORT=7401 stet run PROJECT/slow/stalls.stet
-import exec
 import net
 import tasks
 import /test/harness {
-  connect_and_send, cut_offs, log_file, read_to_end, start_server, stop_cleanly,
-}
-
-// An addition, and lookups whose replies don't fit in the client's socket.
-fn backlog(lines: Size) -> Text {
-  "ADD long 2000-01-01 {"n".repeat(512)}\n{"LOOKUP long\n".repeat(lines - 1)}"
+  backlog, connect_and_send, cut_offs, read_to_end, start_server, stop_cleanly, with_log,
 }
 
 fn main() {
-  server = start_server(exec.Start { error: :file(log_file, :truncate) })
+  server = start_server(with_log())
 
   unfinished = connect_and_send("MERGE L-1 L-1")
   finished = connect_and_send("ADD L-1 2000-01-01 One\n")

@@ -1,7 +1,6 @@
 // Checks the built server with one group of 300,000 profiles, whose survivor is corrected again and
 // again while the group grows. If each correction searched the group, this would run for minutes.
-import exec
-import ./harness { check, start_server, stop_cleanly }
+import ./harness { check, check_across_restarts, start_server, stop_cleanly, with_log }
 
 const profiles = 300_000
 const corrected = 50_000
@@ -23,8 +22,7 @@ fn check_answers() {
 }
 
 fn main() {
-  options = exec.Start { error: :file("server.log", :truncate) }
-  first = start_server(options)
+  server = start_server(with_log())
   check(clients, profiles, n => ("ADD {mistyped(n)}", "OK"))
   check(clients, profiles - corrected, n => ("MERGE 0 {corrected + n}", "OK 0"))
 
@@ -38,12 +36,5 @@ fn main() {
     }
   })
 
-  _ = exec.stop(first, :kill, 30s)
-  after_kill = start_server(options)
-  check_answers()
-  stop_cleanly(after_kill)
-
-  after_stop = start_server(options)
-  check_answers()
-  stop_cleanly(after_stop)
+  stop_cleanly(check_across_restarts(server, with_log(), check_answers))
 }

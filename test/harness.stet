@@ -1,5 +1,6 @@
 // What the scripts share: starting the built server, calling it and stopping it.
 import conns { Conns }
+import error
 import exec
 import io
 import net
@@ -7,6 +8,9 @@ import settings
 import tasks
 
 pub const log_file = "server.log"
+
+// The options for a server whose log goes to `log_file`, which each start empties.
+pub fn with_log() -> exec.Start { exec.Start { error: :file(log_file, :truncate) } }
 
 // The server listens here, and every client connects here.
 fn port() -> net.Port {
@@ -25,6 +29,23 @@ pub fn start_server(options: exec.Start = exec.Start {}, folder: Str = "data") -
 
 pub fn stop_cleanly(take server: exec.Child) {
   if exec.stop(server, :term, 30s) is not :exited(0) { panic("the server didn't stop cleanly") }
+}
+
+// Kills the server and later stops it cleanly, and checks its answers after each restart. Returns
+// the server that's then running.
+pub fn check_across_restarts(
+  take server: exec.Child,
+  options: exec.Start,
+  check_answers: fn() fails error.Error,
+) -> exec.Child {
+  _ = exec.stop(server, :kill, 30s)
+  after_kill = start_server(options)
+  check_answers()
+  stop_cleanly(after_kill)
+
+  after_stop = start_server(options)
+  check_answers()
+  after_stop
 }
 
 // Returns the next line with its ending, or what came before the server closed the connection.
@@ -100,6 +121,13 @@ pub fn check(clients: Size, count: Size, case: fn(Int) -> (Text, Text)) {
     (request, expected) = case(n)
     if reply != expected { panic("{request} gave {reply}") }
   }
+}
+
+pub fn check_reply(request: Str, expected: Str) { check(1, 1, _ => (request, expected)) }
+
+// Returns `lines` requests: an addition, and lookups whose replies don't fit in a client's socket.
+pub fn backlog(lines: Size) -> Text {
+  "ADD long 2000-01-01 {"n".repeat(512)}\n{"LOOKUP long\n".repeat(lines - 1)}"
 }
 
 // Returns the `lines` of each cut-off warning in `log_file`.

@@ -6,8 +6,8 @@ import io
 import net
 import tasks
 import ./harness {
-  ask, check, connect, connect_and_send, cut_offs, log_file, read_to_end, receive, start_server,
-  stop_cleanly,
+  ask, backlog, check, check_reply, connect, connect_and_send, cut_offs, log_file, read_to_end,
+  receive, start_server, stop_cleanly, with_log,
 }
 
 // Runs one client, and returns the `lines` of the one warning that it has to cause.
@@ -64,7 +64,7 @@ fn check_unfinished_line() {
     panic("an unfinished second line was logged with lines={lines}")
   }
 
-  check(1, 1, _ => ("LOOKUP L-2", "ERR unknown_id"))
+  check_reply("LOOKUP L-2", "ERR unknown_id")
 }
 
 fn check_reset_after_lookup() {
@@ -102,17 +102,20 @@ fn check_every_leaving() {
   }
 }
 
+const backlog_size = 501
+
 // The client has sent all that it will, and its replies don't fit in its socket.
 fn connect_with_backlog() -> net.Conn {
-  lines = "ADD long 2000-01-01 {"n".repeat(512)}\n{"LOOKUP long\n".repeat(500)}"
-  connection = connect_and_send(lines)
+  connection = connect_and_send(backlog(backlog_size))
   Net.shutdown(connection)
   _ = tasks.sleep(1s)
   connection
 }
 
 fn read_backlog(connection: net.Conn) {
-  if read_to_end(connection).count(byte => byte == '\n') != 501 { panic("replies were lost") }
+  if read_to_end(connection).count(byte => byte == '\n') != backlog_size {
+    panic("replies were lost")
+  }
 }
 
 fn check_late_readers() {
@@ -130,7 +133,7 @@ fn check_stop(take server: exec.Child) {
 }
 
 fn main() {
-  server = start_server(exec.Start { error: :file(log_file, :truncate) })
+  server = start_server(with_log())
   check_unread_import()
   check_unfinished_line()
   check_reset_after_lookup()

@@ -1,7 +1,6 @@
 // Checks the built server with a million profiles and a million marks, of which one donor has
 // 100,000. If a merge, a preview, a release or a page took a search, this would run for hours.
-import exec
-import ./harness { check, start_server, stop_cleanly }
+import ./harness { check, check_across_restarts, check_reply, start_server, stop_cleanly, with_log }
 
 const profiles = 1_000_000
 const clients = 4
@@ -29,9 +28,8 @@ fn check_answers() {
 }
 
 fn main() {
-  options = exec.Start { error: :file("server.log", :truncate) }
-  first = start_server(options)
-  check(1, 1, _ => ("ADD {donor} 1998-06-12 A friend", "OK"))
+  server = start_server(with_log())
+  check_reply("ADD {donor} 1998-06-12 A friend", "OK")
   check(clients, profiles, n => ("ADD {n} 1998-06-12 Person {n}", "OK"))
   check(clients, profiles, n => {
     (if n < crowd { "APART {donor} {n}" } else { "APART {n} {rival(n)}" }, "OK")
@@ -49,13 +47,7 @@ fn main() {
     ("MERGE {n + 1} {n}", "OK {n}")
   })
 
-  _ = exec.stop(first, :kill, 30s)
-  after_kill = start_server(options)
-  check_answers()
-  stop_cleanly(after_kill)
-
-  after_stop = start_server(options)
-  check_answers()
+  restarted = check_across_restarts(server, with_log(), check_answers)
 
   // Each release uncovers the next mark.
   check(1, 2 * crowd, i => {
@@ -64,5 +56,5 @@ fn main() {
     ("MERGE 0 {donor}", if n + 1 < crowd { "ERR kept_apart {n + 1} {donor}" } else { "OK 0" })
   })
 
-  stop_cleanly(after_stop)
+  stop_cleanly(restarted)
 }

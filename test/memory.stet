@@ -3,7 +3,7 @@
 import error
 import exec
 import net
-import ./harness { connect, exchange, read_to_end, start_server, stop_cleanly }
+import ./harness { check, check_reply, connect, exchange, read_to_end, start_server, stop_cleanly }
 
 const clients = 36     // The listener admits one for each MB.
 const lookups = 3_000  // for each client, whose socket can hold the requests but not the replies
@@ -38,14 +38,13 @@ fn fill(after_chunk: fn([Text]) fails error.Error) -> List<Text> {
 
 // Only the profiles that were confirmed are there.
 fn check_lookups(add_replies: [Text]) {
-  for i, reply in exchange(clients, clients * lookups, i => "LOOKUP {i % add_replies.size}") {
+  check(clients, clients * lookups, i => {
     n = i % add_replies.size
-    expected = if add_replies[n] == "OK" { "OK {profile(n)}" } else { "ERR unknown_id" }
-    if reply != expected { panic("looking up {n} of {add_replies.size} gave {reply}") }
-  }
+    ("LOOKUP {n}", if add_replies[n] == "OK" { "OK {profile(n)}" } else { "ERR unknown_id" })
+  })
 }
 
-// Every client sends all three commands together. The changes may be refused, but not the lookups.
+// Every client sends additions, merges and lookups together. Only the changes may be refused.
 fn check_mixture() {
   requests: List<Text> = ["ADD {profile(0)}", "MERGE 0 0", "LOOKUP 0"]
   expected: List<Text> = ["OK", "OK 0", "OK {profile(0)}"]
@@ -87,7 +86,7 @@ fn check_busy_clients(options: exec.Start) {
 // These clients ask while there's plenty of room, and only read the replies once it has all gone.
 fn check_slow_clients(options: exec.Start, folder: Str, request: Str, reply: Str) {
   server = start_server(options, folder)
-  import_reeds()
+  import_long_ids()
   var waiting = List<net.Conn>()
   _ = fill(so_far => {
     if so_far.size == 10 * chunk_size {
@@ -112,47 +111,43 @@ fn check_slow_clients(options: exec.Start, folder: Str, request: Str, reply: Str
   stop_cleanly(server)
 }
 
-// The longest identifiers make the longest replies. The first 16 become one group.
-fn reed(n: Int) -> Text { n.zero_pad(64) }
+// The longest identifiers make the longest replies.
+fn long_id(n: Int) -> Text { n.zero_pad(64) }
 
-fn first_page() -> Text { "OK 16 {List.filled_by(15, reed).join(" ")}" }
+fn first_page() -> Text { "OK 16 {List.filled_by(15, long_id).join(" ")}" }
 
-fn check_reply(request: Str, expected: Str) {
-  reply = exchange(1, 1, _ => request)[0]
-  if reply != expected { panic("{request} gave {reply}") }
-}
+// Adds 18 profiles. The first 16 become one group, which is marked apart from the next.
+fn import_long_ids() {
+  for n in 0..18 { check_reply("ADD {long_id(n)} 1998-06-12 John Reed", "OK") }
 
-fn import_reeds() {
-  for n in 0..18 { check_reply("ADD {reed(n)} 1998-06-12 John Reed", "OK") }
+  for n in 1..16 {
+    check_reply("MERGE {long_id(0)} {long_id(n)}", "OK {long_id(0)}")
+  }
 
-  for n in 1..16 { check_reply("MERGE {reed(0)} {reed(n)}", "OK {reed(0)}") }
-
-  check_reply("APART {reed(1)} {reed(16)}", "OK")
+  check_reply("APART {long_id(1)} {long_id(16)}", "OK")
 }
 
 fn check_looking() {
   for (request, expected) in [
-    ("MEMBERS {reed(0)}", first_page()),
-    ("PREVIEW {reed(0)} {reed(16)}", "ERR kept_apart {reed(1)} {reed(16)}"),
-    ("PREVIEW {reed(16)} {reed(17)}", "OK {reed(16)} 1"),
-    ("RECORD {reed(1)}", "OK {reed(1)} 1998-06-12 John Reed"),
+    ("MEMBERS {long_id(0)}", first_page()),
+    ("PREVIEW {long_id(0)} {long_id(16)}", "ERR kept_apart {long_id(1)} {long_id(16)}"),
+    ("PREVIEW {long_id(16)} {long_id(17)}", "OK {long_id(16)} 1"),
+    ("RECORD {long_id(1)}", "OK {long_id(1)} 1998-06-12 John Reed"),
   ] {
-    for reply in exchange(clients, clients * lookups / 3, _ => request) {
-      if reply != expected { panic("{request} gave {reply}") }
-    }
+    check(clients, clients * lookups / 3, _ => (request, expected))
   }
 }
 
 fn check_changes_when_full(options: exec.Start) {
   server = start_server(options, "marks")
-  import_reeds()
+  import_long_ids()
   _ = fill(so_far => {
     if so_far.size % (4 * chunk_size) == 0 { check_looking() }
   })
 
-  check_reply("APART {reed(16)} {reed(17)}", "ERR unavailable")
-  check_reply("RELEASE {reed(1)} {reed(16)}", "ERR unavailable")
-  check_reply("CORRECT {reed(1)} 1998-06-12 Jon Reed", "ERR unavailable")
+  check_reply("APART {long_id(16)} {long_id(17)}", "ERR unavailable")
+  check_reply("RELEASE {long_id(1)} {long_id(16)}", "ERR unavailable")
+  check_reply("CORRECT {long_id(1)} 1998-06-12 Jon Reed", "ERR unavailable")
   check_looking()
   stop_cleanly(server)
 }
@@ -160,7 +155,7 @@ fn check_changes_when_full(options: exec.Start) {
 fn main() {
   options = exec.Start { settings: [exec.EnvVar { name: "STET_MEMORY", value: "40M" }] }
   check_slow_clients(options, "slow", "LOOKUP 0", "OK {profile(0)}")
-  check_slow_clients(options, "slow-members", "MEMBERS {reed(0)}", first_page())
+  check_slow_clients(options, "slow-members", "MEMBERS {long_id(0)}", first_page())
   check_busy_clients(options)
   check_before_full(options)
   check_changes_when_full(options)

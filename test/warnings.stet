@@ -4,7 +4,7 @@ import exec
 import io
 import net
 import tasks
-import ./harness { ask, connect, exchange, log_file, start_server, stop_cleanly }
+import ./harness { ask, connect, exchange, log_file, start_server, stop_cleanly, with_log }
 
 fn addition(n: Int) -> Text { "ADD {n} 2001-06-01 Person {n}" }
 
@@ -47,7 +47,7 @@ fn overfill() -> Int {
 
 fn main() {
   server = start_server(exec.Start {
-    error: :file(log_file, :truncate),
+    ..with_log(),
     settings: [exec.EnvVar { name: "STET_MEMORY", value: "60M" }],
   })
 

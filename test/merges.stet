@@ -2,7 +2,7 @@
 // profiles and merge them all at once, and the result has to survive a kill and then a clean stop.
 import exec
 import time
-import ./harness { start_server, stop_cleanly }
+import ./harness { check, check_across_restarts, exchange, start_server, stop_cleanly }
 
 const clients = 8
 const profiles = 200_000
@@ -23,35 +23,23 @@ fn profile(n: Int) -> Text {
   "{id(n)} {date} {"Person {n}".pad_end(if n % 100 == 99 { 512 } else { 0 }, '.')}"
 }
 
-fn exchange(request: fn(Int) -> Text) -> List<Text> { harness.exchange(clients, profiles, request) }
-
 fn check_lookups() {
-  for n, reply in exchange(n => "LOOKUP {id(n)}") {
-    if reply != "OK {profile(survivor(n))}" { panic("looking up {n} gave {reply}") }
-  }
+  check(clients, profiles, n => ("LOOKUP {id(n)}", "OK {profile(survivor(n))}"))
 }
 
 // This succeeds again only if each identifier has kept its own record, which a lookup may not show.
-fn import_profiles() {
-  if exchange(n => "ADD {profile(n)}").any(reply => reply != "OK") { panic("an ADD failed") }
-}
+fn import_profiles() { check(clients, profiles, n => ("ADD {profile(n)}", "OK")) }
 
 fn main() {
-  first = start_server()
+  server = start_server()
   import_profiles()
 
   // Each profile is merged with the next in its group, and the last one with itself.
-  merges = exchange(n => "MERGE {id(n)} {id(min(n + 1, survivor(n)))}")
+  merges = exchange(clients, profiles, n => "MERGE {id(n)} {id(min(n + 1, survivor(n)))}")
   if merges.any(reply => not reply.starts_with("OK ")) { panic("a MERGE failed") }
   check_lookups()
-  _ = exec.stop(first, :kill, 30s)
 
-  after_kill = start_server()
-  check_lookups()
-  stop_cleanly(after_kill)
-
-  after_stop = start_server()
-  check_lookups()
+  restarted = check_across_restarts(server, exec.Start {}, check_lookups)
   import_profiles()
-  stop_cleanly(after_stop)
+  stop_cleanly(restarted)
 }
