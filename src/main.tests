@@ -4,8 +4,8 @@ import concurrency_check { Call, Timing }
 import random
 import tasks
 import server/scenarios {
-  checkpoint, close, move_clock, power_loss, send_sigterm, set_disk_fault, start, start_build, wait,
-  write_bytes, write_bytes_until,
+  checkpoint, close, kill, move_clock, power_loss, send_sigterm, set_disk_fault, start, start_build,
+  wait, write_bytes, write_bytes_until,
 }
 import ./model { Model, Number, Spelling, Step, Year }
 
@@ -15,11 +15,105 @@ fn with_server(scenario: fn()) {
   scenarios.run(main, settings: ["--listen", "127.0.0.1:8090"], scenario)
 }
 
+// ## Calling the server
+
 // Sends a request on the named connection, which stays open. Returns the reply, which is empty if
 // there wasn't one.
 fn send(connection: Str, request: Str) -> Text {
   write_bytes(connection, "{request}\n", 10s).bytes().utf8_lossy().trim_end()
 }
+
+// Sends the requests together, and returns their replies.
+fn send_all(connection: Str, requests: [Text]) -> List<Text> {
+  lines = requests.map(request => "{request}\n").join("")
+  reply = write_bytes_until(connection, lines, 10s, so_far => {
+    so_far.bytes().count(byte => byte == '\n') == requests.size
+  })
+
+  replies = reply.bytes().utf8_lossy().lines().map(line => copy line)
+  expect replies.size == requests.size
+  replies
+}
+
+// Sends each request in turn, and checks its reply.
+fn check_replies(connection: Str, exchanges: [(Str, Str)]) {
+  for (request, reply) in exchanges {
+    expect (request, send(connection, request)[..]) == (request, reply)
+  }
+}
+
+fn is_closed(connection: Str) -> Bool {
+  reply = write_bytes(connection, "", 100ms)
+  expect reply.bytes() == ""
+  reply.is_closed()
+}
+
+// ## Restarting it
+
+// After a kill or a power loss, the server replays its saved commands. After an upgrade it can only
+// have read its snapshot, since one build won't replay another's commands.
+type Restart = kill | power_loss | clean_stop | upgrade
+
+fn restart(how: Restart) {
+  match how {
+    :kill => kill()
+    :power_loss => power_loss()
+    :clean_stop | :upgrade => send_sigterm()
+  }
+
+  if how is :upgrade { start_build(1, []) } else { start([]) }
+}
+
+// ## Reading its log
+
+// `requests` is all that's logged about requests, as against the server's starting and stopping.
+type Topic = requests | merges | failures | cut_offs
+
+fn lines_about(since: scenarios.Checkpoint, topic: Topic) -> List<Text> {
+  words: List<Str> = match topic {
+    :requests => ["merge", "apart", "mark", "release", "correct", "request"]
+    :merges => ["merge"]
+    :failures => ["request failed"]
+    :cut_offs => ["cut off"]
+  }
+
+  since.log_lines().filter(line => words.any(word => line.contains(word)))
+}
+
+// Returns a field of a log line, which has to be in quotes or come last.
+fn field(line: Str, name: Str) -> Text {
+  rest = line.cut_text(" {name}=").1 else panic("the line has no such field")
+  if rest.strip_prefix("\"") is some(quoted) { quoted.cut('"').0 } else { rest }
+}
+
+fn absorbed_ids(line: Str) -> List<Text> { field(line, "absorbed").words().map(id => copy id) }
+
+// ## Sample profiles
+
+// Adds four records of Ann, of which R-7 is the earliest, and one of Bo.
+fn import_profiles() {
+  for profile in [
+    "E-2 2015-10-03 Ann Lee",
+    "R-7 1998-06-12 Ann Marie Lee",
+    "D-10 2004-01-20 A. Lee",
+    "D-9 2004-01-20 Dr Ann Lee",
+    "R-1 1971-05-30 Bo Chan",
+  ] {
+    expect send("import", "ADD {profile}") == "OK"
+  }
+}
+
+// R-10 is the father, and R-200 is the son.
+fn import_reeds() {
+  check_replies("import", [
+    ("ADD R-10 1968-06-10 John Reed", "OK"),
+    ("ADD R-200 1998-06-12 John Reed Jr", "OK"),
+    ("ADD D-5 2012-03-01 J. Reed", "OK"),
+    ("ADD E-7 2015-10-03 Johnny Reed", "OK"),
+  ])
+}
+
+// ## Profiles and merges
 
 test "a profile that one client adds is found by another" {
   with_server(() => {
@@ -36,19 +130,6 @@ test "an import can be repeated, but can't give an identifier to another record"
     expect send("import", "ADD R-7 1990-01-01 Ann") == "ERR id_taken"
     expect send("import", "LOOKUP R-7") == "OK R-7 1998-06-12 Ann"
   })
-}
-
-// Adds four records of Ann, of which R-7 is the earliest, and one of Bo.
-fn import_profiles() {
-  for profile in [
-    "E-2 2015-10-03 Ann Lee",
-    "R-7 1998-06-12 Ann Marie Lee",
-    "D-10 2004-01-20 A. Lee",
-    "D-9 2004-01-20 Dr Ann Lee",
-    "R-1 1971-05-30 Bo Chan",
-  ] {
-    expect send("import", "ADD {profile}") == "OK"
-  }
 }
 
 test "every identifier in two merged groups finds the earliest record" {
@@ -98,30 +179,16 @@ test "merges come back from the log after a power failure, and from a snapshot a
   with_server(() => {
     import_profiles()
     expect send("first", "MERGE E-2 D-9") == "OK D-9"
-    power_loss()
-    start([])
+    restart(:power_loss)
     expect send("second", "LOOKUP E-2") == "OK D-9 2004-01-20 Dr Ann Lee"
 
     since = checkpoint()
-    send_sigterm()
+    restart(:clean_stop)
     expect since.exit_codes() == [0]
-    start([])
     expect send("third", "LOOKUP E-2") == "OK D-9 2004-01-20 Dr Ann Lee"
     expect send("third", "MERGE R-7 E-2") == "OK R-7"
     expect send("third", "LOOKUP D-9") == "OK R-7 1998-06-12 Ann Marie Lee"
   })
-}
-
-// Sends the requests together, and returns their replies.
-fn send_all(connection: Str, requests: [Text]) -> List<Text> {
-  lines = requests.map(request => "{request}\n").join("")
-  reply = write_bytes_until(connection, lines, 10s, so_far => {
-    so_far.bytes().count(byte => byte == '\n') == requests.size
-  })
-
-  replies = reply.bytes().utf8_lossy().lines().map(line => copy line)
-  expect replies.size == requests.size
-  replies
 }
 
 test "a name keeps its marks of text direction, but needs more than those" {
@@ -136,8 +203,7 @@ test "a name keeps its marks of text direction, but needs more than those" {
 
     expect send_all("import", ["ADD {sara}", "ADD {layla}"]) == ["OK", "OK"]
     expect send("staff", "MERGE H-1 L-1") == "OK L-1"
-    send_sigterm()
-    start([])
+    restart(:clean_stop)
     expect send_all("later", ["LOOKUP H-1", "LOOKUP A-1"]) == ["OK {sara}", "OK {layla}"]
 
     for name in ["\u{200f}", "\u{200f} \u{200e}", "Ann\u{202e}eeL", "Ann\u{2066}Lee"] {
@@ -191,17 +257,16 @@ test "an invisible name that's already saved loads, comes back unchanged and can
     send_sigterm()
     scenarios.write_file("data/state_machine.0", "\n{"-".repeat(62)}\n")
     scenarios.write_file("data/state_machine.1", snapshot)
-    for connection in ["upgraded", "after-kill", "after-stop"] {
-      start([])
-      expect send_all(connection, saved.map(profile => "LOOKUP {profile.cut(' ').0}"))
+    start([])
+    for round, how in [Restart.kill, :clean_stop, :clean_stop] {
+      expect send_all("door-{round}", saved.map(profile => "LOOKUP {profile.cut(' ').0}"))
         == saved.map(profile => "OK {profile}")
 
       // This has the next stop write a snapshot of its own.
-      expect send(connection, "ADD {connection} 1990-01-01 Bo") == "OK"
-      if connection == "upgraded" { scenarios.kill() } else { send_sigterm() }
+      expect send("door-{round}", "ADD {round} 1990-01-01 Bo") == "OK"
+      restart(how)
     }
 
-    start([])
     check_replies("staff", [
       ("ADD N-1 1990-01-01 \u{a0}", "ERR bad_name"),
       ("CORRECT N-1 1990-01-01 Ann Lee", "OK"),
@@ -236,13 +301,10 @@ test "a name comes back as it was sent, also after each kind of restart" (drawn:
     expect send_all("import", profiles.map(profile => "ADD {profile}")).all(reply => reply == "OK")
     expect send_all("door", lookups) == expected
 
-    power_loss()
-    start([])
-    expect send_all("from-log", lookups) == expected
-
-    send_sigterm()
-    start_build(1, [])
-    expect send_all("from-snapshot", lookups) == expected
+    for how in [Restart.power_loss, :upgrade] {
+      restart(how)
+      expect send_all(how.name, lookups) == expected
+    }
   })
 }
 
@@ -261,24 +323,11 @@ test "300 profiles keep their records and survivors across a snapshot" (seed: u6
     before = send_all("before", lookups)
     expect before.all(reply => reply.starts_with("OK "))
 
-    // Another build won't replay this one's commands, so it can only have read the snapshot.
-    send_sigterm()
-    start_build(1, [])
+    restart(:upgrade)
     expect send_all("after", lookups) == before
 
     // No lookup shows an absorbed profile's record, but only the same one can be added again.
     expect send_all("after", adds).all(reply => reply == "OK")
-  })
-}
-
-fn merge_lines(since: scenarios.Checkpoint) -> List<Text> {
-  since.log_lines().filter(line => line.contains("merge"))
-}
-
-// All that's logged about requests, as against the server's starting and stopping.
-fn request_lines(since: scenarios.Checkpoint) -> List<Text> {
-  since.log_lines().filter(line => {
-    ["merge", "apart", "mark", "release", "correct", "request"].any(word => line.contains(word))
   })
 }
 
@@ -289,23 +338,14 @@ test "each merge is logged once, with the survivor and the identifiers that it a
     for ids in ["D-10 D-9", "R-7 D-10", "D-9 R-7", "R-7 X"] { _ = send("staff", "MERGE {ids}") }
 
     // Replaying the saved merges doesn't log them again.
-    power_loss()
-    start([])
-    expect merge_lines(since) == [
+    restart(:power_loss)
+    expect lines_about(since, :merges) == [
       `info: merged survivor="D-9" absorbed="D-10" absorbed_count=1`,
       `info: merged survivor="R-7" absorbed="D-9 D-10" absorbed_count=2`,
       `info: already merged survivor="R-7" absorbed="" absorbed_count=0`,
     ]
   })
 }
-
-// Returns a field of a log line, which has to be in quotes or come last.
-fn field(line: Str, name: Str) -> Text {
-  rest = line.cut_text(" {name}=").1 else panic("the line has no such field")
-  if rest.strip_prefix("\"") is some(quoted) { quoted.cut('"').0 } else { rest }
-}
-
-fn absorbed_ids(line: Str) -> List<Text> { field(line, "absorbed").words().map(id => copy id) }
 
 // Sorts the absorbed identifiers after the first, as the model does.
 fn in_model_order(line: Str) -> Text {
@@ -316,7 +356,6 @@ fn in_model_order(line: Str) -> Text {
   line.replace("absorbed=\"{field(line, "absorbed")}\"", "absorbed=\"{ids.join(" ")}\"")
 }
 
-type Restart = power_loss | clean_stop
 type Round { steps: [Step; 8], then: Restart? }
 
 // A round's requests are sent together, so each log line also has to go with the right request.
@@ -334,12 +373,9 @@ test "the log and the replies agree with the model" (years: [Year; 5], rounds: [
         expect reply == model.reply_to(round.steps[i])
       }
 
-      if round.then is some(restart) {
-        if restart is :power_loss { power_loss() } else { send_sigterm() }
-        start([])
-      }
+      if round.then is some(how) { restart(how) }
 
-      expect request_lines(since).map(line => in_model_order(line)) == expected_log
+      expect lines_about(since, :requests).map(line => in_model_order(line)) == expected_log
     }
   })
 }
@@ -358,7 +394,7 @@ test "the log alone can rebuild what concurrent clients merged" (seed: u64) {
     })
 
     // A survivor has taken in everyone that it ever will before it's absorbed itself.
-    lines = merge_lines(since)
+    lines = lines_about(since, :merges)
     expect lines.size == 60
     var groups = List.filled_by(61, n => List.filled(1, "{n}"))
     for n in reverse 1..=60 {
@@ -386,7 +422,7 @@ test "when a large group is absorbed, the log lists 15 identifiers in full and c
     since = checkpoint()
     expect send("staff", "MERGE {ids[16]} {ids[0]}") == "OK {ids[0]}"
     listed = ids[1..16].join(" ")
-    expect merge_lines(since)
+    expect lines_about(since, :merges)
       == ["info: merged survivor=\"{ids[0]}\" absorbed=\"{listed}\" absorbed_count=16"]
   })
 }
@@ -400,7 +436,7 @@ test "the longest identifiers are all listed even if the log has to escape every
     since = checkpoint()
     expect send("staff", "MERGE {ids[0]} {ids[15]}") == "OK {ids[15]}"
     escaped = ids.map(id => id.replace(`\`, `\x5c`).replace(`"`, `\x22`))
-    [line] = merge_lines(since) else panic("there should be one line")
+    [line] = lines_about(since, :merges) else panic("there should be one line")
     expect field(line, "survivor") == escaped[15]
     expect absorbed_ids(line).sorted() == escaped[..15].sorted()
   })
@@ -472,12 +508,6 @@ test "a line that's cut off isn't run" {
   })
 }
 
-fn is_closed(connection: Str) -> Bool {
-  reply = write_bytes(connection, "", 100ms)
-  expect reply.bytes() == ""
-  reply.is_closed()
-}
-
 test "a connection that's silent for 60 s between lines is closed" {
   last_sent = each("", "LOOKUP R-7\n")
   with_server(() => {
@@ -506,17 +536,13 @@ test "a web page can't have a browser send commands" {
     since = checkpoint()
     reply = write_bytes("browser", "{first_line}\r\nADD R-7 1998-06-12 Ann\r\n{each("", "A")}", 1s)
     expect reply.bytes() == "" and reply.is_closed()
-    expect cut_off_lines(since) == []
+    expect lines_about(since, :cut_offs) == []
     expect send("door", "LOOKUP R-7") == "ERR unknown_id"
   })
 }
 
 // ## Connections that are cut off
 // A scene can't close just its sending side, or reset a connection, so test/imports.stet does.
-
-fn cut_off_lines(since: scenarios.Checkpoint) -> List<Text> {
-  since.log_lines().filter(line => line.contains("cut off"))
-}
 
 test "a client that's silent for 60 s in the middle of a line is told so, and that's logged" {
   unfinished = each("MERGE L-1 L-1", "ADD R-7 1998-06-12 An")
@@ -538,7 +564,7 @@ test "a blank line cuts an import off, and the warning counts the lines before i
     since = checkpoint()
     lines = "ADD M-1 2000-01-01 One\nADD M-2 2000-02-30 Two\n\nADD M-3 2000-01-01 Three\n"
     expect write_bytes("import", lines, 1s).bytes() == "OK\nERR bad_date\nERR bad_command\n"
-    expect cut_off_lines(since) == ["warn: connection cut off lines=2"]
+    expect lines_about(since, :cut_offs) == ["warn: connection cut off lines=2"]
     expect send("door", "LOOKUP M-3") == "ERR unknown_id"
   })
 }
@@ -604,7 +630,7 @@ test "however a connection ends, it's warned of just if it's cut off, with a tru
 
     expect received == sent.map(each => "{each.reply}\n").join("") + goodbye
     wait(5s)
-    expect cut_off_lines(since)
+    expect lines_about(since, :cut_offs)
       == List.filled(Int(is_cut_off), "warn: connection cut off lines={sent.size}")
 
     found = send_all("door", List.filled_by(sent.size, n => "LOOKUP {n}") + ["LOOKUP later"])
@@ -626,7 +652,7 @@ test "an import that's never read is warned of once, and goes no further than th
     wait(2m)
 
     set_disk_fault(:ok)
-    [warning] = cut_off_lines(since) else panic("there should be one warning")
+    [warning] = lines_about(since, :cut_offs) else panic("there should be one warning")
     handled = field(warning, "lines").to_int() else panic("not a number")
     found = send_all("door", List.filled_by(300, n => "LOOKUP {n}"))
     expect found.map(reply => reply.starts_with("OK"))
@@ -643,7 +669,7 @@ test "a stop isn't warned of, even if it cuts off a client that isn't reading" {
     expect write_bytes("import", lines, 100ms).bytes() == ""
     wait(5s)
     send_sigterm()
-    expect cut_off_lines(since) == []
+    expect lines_about(since, :cut_offs) == []
   })
 }
 
@@ -654,29 +680,12 @@ test "clients that are cut off at the same time each get their own count" {
       write_bytes("import-{client}", "{"ADD {client} 2000-01-01 Ann\n".repeat(1 + client)}\n", 10s)
     }))
 
-    expect cut_off_lines(since).sorted()
+    expect lines_about(since, :cut_offs).sorted()
       == List.filled_by(3, client => "warn: connection cut off lines={1 + client}")
   })
 }
 
 // ## Keeping people apart
-
-// Sends each request in turn, and checks its reply.
-fn check_replies(connection: Str, exchanges: [(Str, Str)]) {
-  for (request, reply) in exchanges {
-    expect (request, send(connection, request)[..]) == (request, reply)
-  }
-}
-
-// R-10 is the father, and R-200 is the son.
-fn import_reeds() {
-  check_replies("import", [
-    ("ADD R-10 1968-06-10 John Reed", "OK"),
-    ("ADD R-200 1998-06-12 John Reed Jr", "OK"),
-    ("ADD D-5 2012-03-01 J. Reed", "OK"),
-    ("ADD E-7 2015-10-03 Johnny Reed", "OK"),
-  ])
-}
 
 test "a mark keeps two whole groups apart, also after each kind of restart" {
   with_server(() => {
@@ -689,12 +698,10 @@ test "a mark keeps two whole groups apart, also after each kind of restart" {
       ("APART D-5 R-10", "ERR same_person"),
     ])
 
-    power_loss()
-    start([])
+    restart(:power_loss)
     expect send("from-log", "MERGE E-7 D-5") == "ERR kept_apart R-200 R-10"
 
-    send_sigterm()
-    start_build(1, [])
+    restart(:upgrade)
     expect send("from-snapshot", "MERGE E-7 R-10") == "ERR kept_apart R-200 R-10"
     expect send("from-snapshot", "LOOKUP E-7") == "OK R-200 1998-06-12 John Reed Jr"
   })
@@ -713,8 +720,7 @@ test "a release ends just the mark on its pair, and merges nothing" {
       ("RELEASE R-200 D-5", "OK"),
     ])
 
-    power_loss()
-    start([])
+    restart(:power_loss)
     check_replies("later", [
       ("MERGE D-5 R-200", "ERR kept_apart R-10 R-200"),
       ("RELEASE R-10 R-200", "OK"),
@@ -756,7 +762,7 @@ test "a mark or a release that's unconfirmed is logged with its identifiers" {
     wait(10s)
     expect send_all("staff", changes) == ["OK", "OK"]
     cause = "error=the command may or may not have been saved"
-    expect request_lines(since) == [
+    expect lines_about(since, :requests) == [
       "warn: unconfirmed mark a=\"R-10\" b=\"R-200\" {cause}",
       "warn: unconfirmed release a=\"D-5\" b=\"E-7\" {cause}",
     ]
@@ -830,8 +836,7 @@ test "a father and his son stay apart until their marks are released" {
       ("APART E-7 D-5", "OK"),
     ])
 
-    scenarios.kill()
-    start([])
+    restart(:kill)
     released = checkpoint()
     check_replies("after-kill", [
       ("MERGE R-10 R-200", "ERR kept_apart D-5 E-7"),
@@ -843,11 +848,10 @@ test "a father and his son stay apart until their marks are released" {
       ("RELEASE R-200 R-10", "OK"),
     ])
 
-    expect request_lines(released)
+    expect lines_about(released, :requests)
       == [`info: released a="D-5" b="E-7"`, `info: released a="R-200" b="R-10"`]
 
-    send_sigterm()
-    start([])
+    restart(:clean_stop)
     check_replies("after-stop", [
       ("PREVIEW E-7 D-5", "OK R-10 2"),
       ("LOOKUP E-7", "OK R-200 1998-06-12 John Reed Jr"),
@@ -880,9 +884,8 @@ test "a long review agrees with the model, across restarts" (years: [Year; 6], s
         expect reply == model.reply_to(steps[i])
       }
 
-      expect request_lines(since).map(line => in_model_order(line)) == expected_log
-      if rng.below(2) == 0 { power_loss() } else { send_sigterm() }
-      start([])
+      expect lines_about(since, :requests).map(line => in_model_order(line)) == expected_log
+      restart(if rng.below(2) == 0 { :power_loss } else { :clean_stop })
       steps.clear()
     }
   })
@@ -945,10 +948,9 @@ test "a mistyped name and a mistyped date are corrected for good" {
     expect send("staff", "CORRECT R-7 1998-06-12 {"n".repeat(513)}") == "ERR bad_name"
     expect refused.log_lines() == []
 
-    for connection in ["after-kill", "after-stop"] {
-      if connection == "after-kill" { scenarios.kill() } else { send_sigterm() }
-      start([])
-      check_replies(connection, [
+    for how in [Restart.kill, :clean_stop] {
+      restart(how)
+      check_replies(how.name, [
         ("LOOKUP E-2", "OK R-7 1998-06-12 Ann Marie Lee"),
         ("RECORD D-5", "OK D-5 2012-03-01 J. Reed"),
         ("MERGE R-10 R-7", "ERR kept_apart D-5 E-2"),
@@ -974,12 +976,10 @@ test "a corrected date can give a group another survivor, also after each kind o
       ("LOOKUP D-9", "OK D-10 0000-01-01 A. Lee"),
     ])
 
-    power_loss()
-    start([])
+    restart(:power_loss)
     expect send("from-log", "LOOKUP R-7") == "OK D-10 0000-01-01 A. Lee"
 
-    send_sigterm()
-    start_build(1, [])
+    restart(:upgrade)
     check_replies("from-snapshot", [
       ("LOOKUP R-7", "OK D-10 0000-01-01 A. Lee"),
       ("RECORD R-7", "OK R-7 9999-12-31 Ann Lee"),
@@ -1029,7 +1029,7 @@ test "a correction that's unconfirmed is logged with its identifier, and no name
     set_disk_fault(:ok)
     wait(10s)
     expect send("staff", "CORRECT E-2 2015-10-04 Anne Leigh") == "OK"
-    expect request_lines(since)
+    expect lines_about(since, :requests)
       == [`warn: unconfirmed correction id="E-2" error=the command may or may not have been saved`]
     expect not since.log_lines().any(line => line.contains("Ann"))
   })
@@ -1174,8 +1174,7 @@ test "whatever fails, what any client was told stays true" {
 
     after = look_up_all("after")
     last_write = run_in_turn("last", [:merge(11, 8)])
-    power_loss()
-    start([])
+    restart(:power_loss)
     expect unexplained(before + during + after + last_write + look_up_all("restarted")) is none
   })
 }
@@ -1196,8 +1195,7 @@ test "whatever fails, a mark that was confirmed stands until it's released" {
     ]))
 
     after = preview_all("after")
-    power_loss()
-    start([])
+    restart(:power_loss)
     expect unexplained(before + during + after + preview_all("restarted")) is none
   })
 }
@@ -1206,11 +1204,7 @@ test "whatever fails while a snapshot is saved or loaded, no mark is lost or bro
   with_server(() => {
     steps: List<Step> = [:apart(7, 8), :apart(9, 10), :apart(7, 11), :merge(7, 10), :release(11, 7)]
     before = add_five() + run_in_turn("staff", steps)
-    simulate(() => {
-      send_sigterm()
-      start([])
-    })
-
+    simulate(() => restart(:clean_stop))
     expect unexplained(before + preview_all("after")) is none
   })
 }
@@ -1230,8 +1224,7 @@ test "whatever fails, a confirmed correction stands until the next one" {
     ]))
 
     after = read_records("after")
-    power_loss()
-    start([])
+    restart(:power_loss)
     restarted = read_records("restarted") + preview_all("restarted")
     expect unexplained(before + during + after + restarted) is none
   })
@@ -1241,11 +1234,7 @@ test "whatever fails while a snapshot is saved or loaded, no correction is lost"
   with_server(() => {
     steps: List<Step> = [:merge(7, 11), :correct(11, 1992, :titled), :correct(9, 1991, :titled)]
     before = add_five() + run_in_turn("staff", steps)
-    simulate(() => {
-      send_sigterm()
-      start([])
-    })
-
+    simulate(() => restart(:clean_stop))
     expect unexplained(before + read_records("after")) is none
   })
 }
@@ -1256,12 +1245,11 @@ test "whatever fails, a confirmed merge is logged, and a logged merge is kept" {
     _ = add_five()
     since = checkpoint()
     during = simulate(() => run_clients("client", [[:merge(7, 8)], [:merge(10, 9)]]))
-    power_loss()
-    start([])
+    restart(:power_loss)
 
     for (absorbed, survivor) in [(7, 8), (10, 9)] {
       line = "info: merged survivor=\"{survivor}\" absorbed=\"{absorbed}\" absorbed_count=1"
-      times_logged = merge_lines(since).count(each => each == line)
+      times_logged = lines_about(since, :merges).count(each => each == line)
       expect times_logged <= 1
       if during.any(call => call.result == "OK {survivor}") { expect times_logged == 1 }
       if times_logged == 1 {
@@ -1274,11 +1262,7 @@ test "whatever fails, a confirmed merge is logged, and a logged merge is kept" {
 test "whatever fails while a snapshot is saved or loaded, no merge is lost" {
   with_server(() => {
     before = add_five() + run_in_turn("staff", [:merge(7, 10), :merge(8, 9), :merge(7, 9)])
-    simulate(() => {
-      send_sigterm()
-      start([])
-    })
-
+    simulate(() => restart(:clean_stop))
     expect unexplained(before + look_up_all("after")) is none
   })
 }
@@ -1290,7 +1274,7 @@ test "with a full disk, lookups go on and don't show a merge that wasn't saved" 
     set_disk_fault(:full)
     expect send("staff", "MERGE E-2 R-7") == "ERR unavailable"
     expect send("door", "LOOKUP E-2") == "OK E-2 2015-10-03 Ann Lee"
-    expect merge_lines(since) == []
+    expect lines_about(since, :merges) == []
 
     set_disk_fault(:ok)
     wait(5s)
@@ -1311,8 +1295,7 @@ test "what a full disk refused doesn't appear after a crash" {
     set_disk_fault(:ok)
     wait(5s)
     expect send("import", "ADD Y 1998-06-12 Di") == "OK"
-    power_loss()
-    start([])
+    restart(:power_loss)
     expect send_all("later", lookups) == unchanged
   })
 }
@@ -1341,7 +1324,8 @@ test "with a full disk, marks can't change, and staff can still look" {
       ("RECORD E-7", "OK E-7 2015-10-03 Johnny Reed"),
     ])
 
-    expect request_lines(since) == ["warn: request failed error=it can't be saved now: full"]
+    expect lines_about(since, :requests)
+      == ["warn: request failed error=it can't be saved now: full"]
   })
 }
 
@@ -1352,7 +1336,8 @@ test "with a full disk, a correction is refused, and the profile stays as it was
     set_disk_fault(:full)
     expect send("staff", "CORRECT E-2 2015-10-04 Anne Leigh") == "ERR unavailable"
     expect send("staff", "RECORD E-2") == "OK E-2 2015-10-03 Ann Lee"
-    expect request_lines(since) == ["warn: request failed error=it can't be saved now: full"]
+    expect lines_about(since, :requests)
+      == ["warn: request failed error=it can't be saved now: full"]
   })
 }
 
@@ -1369,10 +1354,6 @@ test "while the disk can't confirm a merge, no lookup reports it or denies it" {
     wait(10s)
     expect send("later", "LOOKUP E-2") == "OK R-7 1998-06-12 Ann Marie Lee"
   })
-}
-
-fn failure_lines(since: scenarios.Checkpoint) -> List<Text> {
-  since.log_lines().filter(line => line.contains("request failed"))
 }
 
 // While the disk's syncs fail, changes are refused for one cause, and lookups for another.
@@ -1414,7 +1395,7 @@ test "each connection logs each cause at once, and again after ten seconds" (bur
       since = checkpoint()
       replies = send_all(burst.client.name, burst.requests.map(request => copy request.line))
       expect replies.all(reply => reply == "ERR unavailable")
-      expect failure_lines(since) == expected
+      expect lines_about(since, :failures) == expected
     }
   })
 }
@@ -1426,7 +1407,7 @@ test "refusals that never let up are logged every ten seconds, even if the date 
     since = checkpoint()
     for turn in 0..9 {
       expect send("staff", "MERGE E-2 R-7") == "ERR unavailable"
-      expect failure_lines(since).size == 1 + turn / 4
+      expect lines_about(since, :failures).size == 1 + turn / 4
       move_clock(if turn < 4 { 1h } else { -1h })
       wait(3s)
     }
@@ -1440,7 +1421,8 @@ test "a connection that has just been refused still logs every merge and unconfi
     set_disk_fault(:full)
     expect send_all("staff", List.filled(1_000, "MERGE E-2 R-7"))
       == List.filled(1_000, "ERR unavailable")
-    expect failure_lines(since) == ["warn: request failed error=it can't be saved now: full"]
+    expect lines_about(since, :failures)
+      == ["warn: request failed error=it can't be saved now: full"]
 
     set_disk_fault(:ok)
     wait(5s)
@@ -1451,8 +1433,8 @@ test "a connection that has just been refused still logs every merge and unconfi
     expect send_all("staff", changes + changes) == List.filled(4, "ERR unconfirmed")
 
     cause = "error=the command may or may not have been saved"
-    expect failure_lines(since)[1..] == List.filled(2, "warn: request failed {cause}")
-    expect merge_lines(since) == [
+    expect lines_about(since, :failures)[1..] == List.filled(2, "warn: request failed {cause}")
+    expect lines_about(since, :merges) == [
       `info: merged survivor="R-7" absorbed="E-2" absorbed_count=1`,
       `info: already merged survivor="R-7" absorbed="" absorbed_count=0`,
       `info: already merged survivor="R-7" absorbed="" absorbed_count=0`,
@@ -1475,7 +1457,7 @@ test "a merge that has begun is answered and logged before a shutdown" {
       },
     )
     expect reply == "OK R-7"
-    expect merge_lines(since).size == 1
+    expect lines_about(since, :merges).size == 1
   })
 }
 
@@ -1487,7 +1469,8 @@ test "a merge is logged even if its client leaves before the reply" {
     expect write_bytes("staff", "MERGE E-2 R-7\n", 100ms).bytes() == ""
     close("staff")
     wait(5s)
-    expect merge_lines(since) == [`info: merged survivor="R-7" absorbed="E-2" absorbed_count=1`]
+    expect lines_about(since, :merges)
+      == [`info: merged survivor="R-7" absorbed="E-2" absorbed_count=1`]
   })
 }
 
