@@ -356,26 +356,34 @@ fn in_model_order(line: Str) -> Text {
   line.replace("absorbed=\"{field(line, "absorbed")}\"", "absorbed=\"{ids.join(" ")}\"")
 }
 
+// The model, and all the lines that it has logged since the checkpoint.
+type Comparison { since: scenarios.Checkpoint, model: Model = Model.new(), log: List<Text> = [] }
+
+// Sends the steps together, so that each log line also has to go with the right request. Then it
+// compares their replies, and the whole log so far, with the model's.
+fn Comparison.check(edit self, connection: Str, steps: [Step]) {
+  for i, reply in send_all(connection, steps.map(step => step.line())) {
+    if @model.log_line(steps[i]) is some(line) { @log.push(line) }
+    expect reply == @model.reply_to(steps[i])
+  }
+
+  @check_log()
+}
+
+fn Comparison.check_log(self) {
+  expect lines_about(@since, :requests).map(line => in_model_order(line)) == @log
+}
+
 type Round { steps: [Step; 8], then: Restart? }
 
-// A round's requests are sent together, so each log line also has to go with the right request.
 test "the log and the replies agree with the model" (years: [Year; 5], rounds: [Round; 3]) {
   with_server(() => {
-    var model = Model.new(), expected_log = List<Text>()
-    for i, year in years {
-      expect send("import", Step.add(7 + i, year).line()) == model.reply_to(:add(7 + i, year))
-    }
-
-    since = checkpoint()
+    var comparison = Comparison { since: checkpoint() }
+    comparison.check("import", List.filled_by(5, i => Step.add(7 + i, years[i])))
     for number, round in rounds {
-      for i, reply in send_all("staff-{number}", round.steps.map(step => step.line())) {
-        if model.log_line(round.steps[i]) is some(line) { expected_log.push(line) }
-        expect reply == model.reply_to(round.steps[i])
-      }
-
+      comparison.check("staff-{number}", round.steps)
       if round.then is some(how) { restart(how) }
-
-      expect lines_about(since, :requests).map(line => in_model_order(line)) == expected_log
+      comparison.check_log()
     }
   })
 }
@@ -861,8 +869,9 @@ test "a father and his son stay apart until their marks are released" {
 
 // Freely drawn steps seldom release a mark, or put several between two groups. These often do.
 test "a long review agrees with the model, across restarts" (years: [Year; 6], seed: u64) {
-  var rng = random.new(seed), model = Model.new()
+  var rng = random.new(seed)
   with_server(() => {
+    var comparison = Comparison { since: checkpoint() }
     var steps = List.filled_by(6, i => Step.add(7 + i, years[i]))
     for round in 0..4 {
       for _ in 0..15 {
@@ -877,14 +886,7 @@ test "a long review agrees with the model, across restarts" (years: [Year; 6], s
         steps.append([:correct(a, 1990 + rng.below(3), Spelling.all[rng.below(2)]), :look_up(a)])
       }
 
-      since = checkpoint()
-      var expected_log = List<Text>()
-      for i, reply in send_all("staff-{round}", steps.map(step => step.line())) {
-        if model.log_line(steps[i]) is some(line) { expected_log.push(line) }
-        expect reply == model.reply_to(steps[i])
-      }
-
-      expect lines_about(since, :requests).map(line => in_model_order(line)) == expected_log
+      comparison.check("staff-{round}", steps)
       restart(if rng.below(2) == 0 { :power_loss } else { :clean_stop })
       steps.clear()
     }
@@ -1200,15 +1202,6 @@ test "whatever fails, a mark that was confirmed stands until it's released" {
   })
 }
 
-test "whatever fails while a snapshot is saved or loaded, no mark is lost or brought back" {
-  with_server(() => {
-    steps: List<Step> = [:apart(7, 8), :apart(9, 10), :apart(7, 11), :merge(7, 10), :release(11, 7)]
-    before = add_five() + run_in_turn("staff", steps)
-    simulate(() => restart(:clean_stop))
-    expect unexplained(before + preview_all("after")) is none
-  })
-}
-
 fn read_records(name: Str) -> History {
   run_in_turn(name, List.filled_by(5, i => :record(7 + i))) + look_up_all(name)
 }
@@ -1230,13 +1223,28 @@ test "whatever fails, a confirmed correction stands until the next one" {
   })
 }
 
-test "whatever fails while a snapshot is saved or loaded, no correction is lost" {
+// Takes the steps, and then stops and starts the server with each fault in turn. What `read_back`
+// finds afterward has to agree with the model.
+fn check_snapshot_faults(steps: List<Step>, read_back: fn(Str) -> History) {
   with_server(() => {
-    steps: List<Step> = [:merge(7, 11), :correct(11, 1992, :titled), :correct(9, 1991, :titled)]
     before = add_five() + run_in_turn("staff", steps)
     simulate(() => restart(:clean_stop))
-    expect unexplained(before + read_records("after")) is none
+    expect unexplained(before + read_back("after")) is none
   })
+}
+
+test "whatever fails while a snapshot is saved or loaded, no merge is lost" {
+  check_snapshot_faults([:merge(7, 10), :merge(8, 9), :merge(7, 9)], look_up_all)
+}
+
+test "whatever fails while a snapshot is saved or loaded, no mark is lost or brought back" {
+  steps: List<Step> = [:apart(7, 8), :apart(9, 10), :apart(7, 11), :merge(7, 10), :release(11, 7)]
+  check_snapshot_faults(steps, preview_all)
+}
+
+test "whatever fails while a snapshot is saved or loaded, no correction is lost" {
+  steps: List<Step> = [:merge(7, 11), :correct(11, 1992, :titled), :correct(9, 1991, :titled)]
+  check_snapshot_faults(steps, read_records)
 }
 
 // A fault may cost an unconfirmed merge its line, but not one that a client was told had succeeded.
@@ -1256,14 +1264,6 @@ test "whatever fails, a confirmed merge is logged, and a logged merge is kept" {
         expect send("door", "LOOKUP {absorbed}").starts_with("OK {survivor} ")
       }
     }
-  })
-}
-
-test "whatever fails while a snapshot is saved or loaded, no merge is lost" {
-  with_server(() => {
-    before = add_five() + run_in_turn("staff", [:merge(7, 10), :merge(8, 9), :merge(7, 9)])
-    simulate(() => restart(:clean_stop))
-    expect unexplained(before + look_up_all("after")) is none
   })
 }
 
