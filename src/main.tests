@@ -702,8 +702,8 @@ test "a mark keeps two whole groups apart, also after each kind of restart" {
       ("APART R-10 R-200", "OK"),
       ("MERGE D-5 R-10", "OK R-10"),
       ("MERGE E-7 R-200", "OK R-200"),
+      ("PREVIEW D-5 E-7", "ERR kept_apart R-10 R-200"),
       ("MERGE D-5 E-7", "ERR kept_apart R-10 R-200"),
-      ("APART D-5 R-10", "ERR same_person"),
     ])
 
     restart(:power_loss)
@@ -712,6 +712,52 @@ test "a mark keeps two whole groups apart, also after each kind of restart" {
     restart(:upgrade)
     expect send("from-snapshot", "MERGE E-7 R-10") == "ERR kept_apart R-200 R-10"
     expect send("from-snapshot", "LOOKUP E-7") == "OK R-200 1998-06-12 John Reed Jr"
+  })
+}
+
+test "a mark needs two known people, and a release two known identifiers" {
+  with_server(() => {
+    import_reeds()
+    check_replies("staff", [
+      ("MERGE D-5 R-10", "OK R-10"),
+      ("APART D-5 R-10", "ERR same_person"),
+      ("APART E-7 E-7", "ERR same_person"),
+      ("APART X-1 X-1", "ERR unknown_id"),
+      ("RELEASE D-5 X-1", "ERR unknown_id"),
+    ])
+  })
+}
+
+test "two groups stay apart until the last of their marks is released, across restarts" {
+  with_server(() => {
+    import_reeds()
+    check_replies("staff", [
+      ("APART R-10 R-200", "OK"),
+      ("MERGE D-5 R-10", "OK R-10"),
+      ("MERGE E-7 R-200", "OK R-200"),
+      ("APART E-7 D-5", "OK"),
+    ])
+
+    restart(:kill)
+    since = checkpoint()
+    check_replies("after-kill", [
+      ("MERGE R-10 R-200", "ERR kept_apart D-5 E-7"),
+      ("MEMBERS R-10", "OK 2 D-5 R-10"),
+      ("RECORD E-7", "OK E-7 2015-10-03 Johnny Reed"),
+      ("RELEASE D-5 R-200", "OK"),
+      ("RELEASE D-5 E-7", "OK"),
+      ("MERGE E-7 D-5", "ERR kept_apart R-200 R-10"),
+      ("RELEASE R-200 R-10", "OK"),
+    ])
+
+    expect lines_about(since, :requests)
+      == [`info: released a="D-5" b="E-7"`, `info: released a="R-200" b="R-10"`]
+
+    restart(:clean_stop)
+    check_replies("after-stop", [
+      ("PREVIEW E-7 D-5", "OK R-10 2"),
+      ("LOOKUP E-7", "OK R-200 1998-06-12 John Reed Jr"),
+    ])
   })
 }
 
@@ -742,7 +788,7 @@ test "a mark or a release is logged only if it changed something, and a refused 
   with_server(() => {
     import_reeds()
     since = checkpoint()
-    _ = send_all("staff", [
+    replies = send_all("staff", [
       "APART R-200 R-10",
       "APART R-10 R-200",
       "APART E-7 E-7",
@@ -752,6 +798,7 @@ test "a mark or a release is logged only if it changed something, and a refused 
       "RELEASE R-10 R-200",
     ])
 
+    expect replies == ["OK", "OK", "ERR same_person", "ERR kept_apart R-10 R-200", "OK", "OK", "OK"]
     expect since.log_lines()
       == [`info: kept apart a="R-200" b="R-10"`, `info: released a="R-10" b="R-200"`]
   })
@@ -784,9 +831,12 @@ test "a preview counts the group that loses, even if it's the larger, and change
     since = checkpoint()
     check_replies("staff", [
       ("PREVIEW E-7 R-10", "OK R-10 2"),
+      ("PREVIEW R-200 R-10", "OK R-10 1"),
       ("PREVIEW E-7 E-7", "OK D-5 0"),
+      ("PREVIEW E-7 D-5", "OK D-5 0"),
       ("PREVIEW D-5 R-200", "ERR kept_apart E-7 R-200"),
       ("PREVIEW X-1 X-1", "ERR unknown_id"),
+      ("PREVIEW D-5", "ERR bad_arguments"),
       ("LOOKUP E-7", "OK D-5 2012-03-01 J. Reed"),
     ])
 
@@ -812,58 +862,6 @@ test "members are listed 15 at a time, above any identifier" {
     ])
 
     expect since.log_lines() == []
-  })
-}
-
-test "a father and his son stay apart until their marks are released" {
-  with_server(() => {
-    import_reeds()
-    marked = checkpoint()
-    check_replies("staff", [
-      ("APART R-10 R-200", "OK"),
-      ("APART R-200 R-10", "OK"),
-      ("MERGE R-200 R-10", "ERR kept_apart R-200 R-10"),
-    ])
-
-    expect marked.log_lines() == [`info: kept apart a="R-10" b="R-200"`]
-    check_replies("staff", [
-      ("PREVIEW D-5 R-10", "OK R-10 1"),
-      ("LOOKUP D-5", "OK D-5 2012-03-01 J. Reed"),
-      ("MERGE D-5 R-10", "OK R-10"),
-      ("MERGE E-7 R-200", "OK R-200"),
-      ("PREVIEW D-5 E-7", "ERR kept_apart R-10 R-200"),
-      ("MERGE D-5 E-7", "ERR kept_apart R-10 R-200"),
-      ("PREVIEW D-5 R-10", "OK R-10 0"),
-      ("APART D-5 R-10", "ERR same_person"),
-      ("APART E-7 E-7", "ERR same_person"),
-      ("APART X-1 X-1", "ERR unknown_id"),
-      ("RELEASE D-5 X-1", "ERR unknown_id"),
-      ("RECORD X-1", "ERR unknown_id"),
-      ("PREVIEW D-5", "ERR bad_arguments"),
-      ("MEMBERS D-5 é", "ERR bad_id"),
-      ("APART E-7 D-5", "OK"),
-    ])
-
-    restart(:kill)
-    released = checkpoint()
-    check_replies("after-kill", [
-      ("MERGE R-10 R-200", "ERR kept_apart D-5 E-7"),
-      ("MEMBERS R-10", "OK 2 D-5 R-10"),
-      ("RECORD E-7", "OK E-7 2015-10-03 Johnny Reed"),
-      ("RELEASE D-5 R-200", "OK"),
-      ("RELEASE D-5 E-7", "OK"),
-      ("MERGE E-7 D-5", "ERR kept_apart R-200 R-10"),
-      ("RELEASE R-200 R-10", "OK"),
-    ])
-
-    expect lines_about(released, :requests)
-      == [`info: released a="D-5" b="E-7"`, `info: released a="R-200" b="R-10"`]
-
-    restart(:clean_stop)
-    check_replies("after-stop", [
-      ("PREVIEW E-7 D-5", "OK R-10 2"),
-      ("LOOKUP E-7", "OK R-200 1998-06-12 John Reed Jr"),
-    ])
   })
 }
 
