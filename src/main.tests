@@ -1,5 +1,4 @@
 // These tests run the real main on a simulated network, disk and clock.
-import codec
 import concurrency_check { Call, Timing }
 import random
 import tasks
@@ -11,7 +10,7 @@ import ./model { Model, Number, Spelling, Step, Year }
 
 with scenarios
 
-fn with_server(scenario: fn()) {
+pub fn with_server(scenario: fn()) {
   scenarios.run(main, settings: ["--listen", "127.0.0.1:8090"], scenario)
 }
 
@@ -19,12 +18,12 @@ fn with_server(scenario: fn()) {
 
 // Sends a request on the named connection, which stays open. Returns the reply, which is empty if
 // there wasn't one.
-fn send(connection: Str, request: Str) -> Text {
+pub fn send(connection: Str, request: Str) -> Text {
   write_bytes(connection, "{request}\n", 10s).bytes().utf8_lossy().trim_end()
 }
 
 // Sends the requests together, and returns their replies.
-fn send_all(connection: Str, requests: [Text]) -> List<Text> {
+pub fn send_all(connection: Str, requests: [Text]) -> List<Text> {
   lines = requests.map(request => "{request}\n").join("")
   reply = write_bytes_until(connection, lines, 10s, so_far => {
     so_far.bytes().count(byte => byte == '\n') == requests.size
@@ -36,13 +35,13 @@ fn send_all(connection: Str, requests: [Text]) -> List<Text> {
 }
 
 // Sends each request in turn, and checks its reply.
-fn check_replies(connection: Str, exchanges: [(Str, Str)]) {
+pub fn check_replies(connection: Str, exchanges: [(Str, Str)]) {
   for (request, reply) in exchanges {
     expect (request, send(connection, request)[..]) == (request, reply)
   }
 }
 
-fn is_closed(connection: Str) -> Bool {
+pub fn is_closed(connection: Str) -> Bool {
   reply = write_bytes(connection, "", 100ms)
   expect reply.bytes() == ""
   reply.is_closed()
@@ -52,9 +51,9 @@ fn is_closed(connection: Str) -> Bool {
 
 // After a kill or a power loss, the server replays its saved commands. After an upgrade it can only
 // have read its snapshot, since one build won't replay another's commands.
-type Restart = kill | power_loss | clean_stop | upgrade
+pub type Restart = kill | power_loss | clean_stop | upgrade
 
-fn restart(how: Restart) {
+pub fn restart(how: Restart) {
   match how {
     :kill => kill()
     :power_loss => power_loss()
@@ -67,9 +66,9 @@ fn restart(how: Restart) {
 // ## Reading its log
 
 // `requests` is all that's logged about requests, as against the server's starting and stopping.
-type Topic = requests | merges | failures | cut_offs
+pub type Topic = requests | merges | failures | cut_offs
 
-fn lines_about(since: scenarios.Checkpoint, topic: Topic) -> List<Text> {
+pub fn lines_about(since: scenarios.Checkpoint, topic: Topic) -> List<Text> {
   words: List<Str> = match topic {
     :requests => ["merge", "apart", "mark", "release", "correct", "request"]
     :merges => ["merge"]
@@ -81,17 +80,17 @@ fn lines_about(since: scenarios.Checkpoint, topic: Topic) -> List<Text> {
 }
 
 // Returns a field of a log line, which has to be in quotes or come last.
-fn field(line: Str, name: Str) -> Text {
+pub fn field(line: Str, name: Str) -> Text {
   rest = line.cut_text(" {name}=").1 else panic("the line has no such field")
   if rest.strip_prefix("\"") is some(quoted) { quoted.cut('"').0 } else { rest }
 }
 
-fn absorbed_ids(line: Str) -> List<Text> { field(line, "absorbed").words().map(id => copy id) }
+pub fn absorbed_ids(line: Str) -> List<Text> { field(line, "absorbed").words().map(id => copy id) }
 
 // ## Sample profiles
 
 // Adds four records of Ann, of which R-7 is the earliest, and one of Bo.
-fn import_profiles() {
+pub fn import_profiles() {
   for profile in [
     "E-2 2015-10-03 Ann Lee",
     "R-7 1998-06-12 Ann Marie Lee",
@@ -104,7 +103,7 @@ fn import_profiles() {
 }
 
 // R-10 is the father, and R-200 is the son.
-fn import_reeds() {
+pub fn import_reeds() {
   check_replies("import", [
     ("ADD R-10 1968-06-10 John Reed", "OK"),
     ("ADD R-200 1998-06-12 John Reed Jr", "OK"),
@@ -113,223 +112,7 @@ fn import_reeds() {
   ])
 }
 
-// ## Profiles and merges
-
-test "a profile that one client adds is found by another" {
-  with_server(() => {
-    expect send("door", "LOOKUP R-7") == "ERR unknown_id"
-    expect send("import", "ADD R-7 1998-06-12 Zoë Okafor") == "OK"
-    expect send("door", "LOOKUP R-7") == "OK R-7 1998-06-12 Zoë Okafor"
-  })
-}
-
-test "an import can be repeated, but can't give an identifier to another record" {
-  with_server(() => {
-    for _ in 0..2 { expect send("import", "ADD R-7 1998-06-12 Ann") == "OK" }
-    expect send("import", "ADD R-7 1998-06-12 Bo") == "ERR id_taken"
-    expect send("import", "ADD R-7 1990-01-01 Ann") == "ERR id_taken"
-    expect send("import", "LOOKUP R-7") == "OK R-7 1998-06-12 Ann"
-  })
-}
-
-test "every identifier in two merged groups finds the earliest record" {
-  with_server(() => {
-    import_profiles()
-    expect send("staff", "MERGE D-10 D-9") == "OK D-9"
-    expect send("staff", "MERGE E-2 R-7") == "OK R-7"
-    expect send("door", "LOOKUP D-10") == "OK D-9 2004-01-20 Dr Ann Lee"
-
-    expect send("staff", "MERGE D-10 E-2") == "OK R-7"
-    for id in ["E-2", "R-7", "D-10", "D-9"] {
-      expect send("door", "LOOKUP {id}") == "OK R-7 1998-06-12 Ann Marie Lee"
-    }
-
-    expect send("door", "LOOKUP R-1") == "OK R-1 1971-05-30 Bo Chan"
-  })
-}
-
-test "a record shows a profile as it was added, even once it's absorbed" {
-  with_server(() => {
-    import_profiles()
-    expect send("staff", "MERGE E-2 R-7") == "OK R-7"
-    expect send("staff", "RECORD E-2") == "OK E-2 2015-10-03 Ann Lee"
-    expect send("staff", "RECORD R-7") == "OK R-7 1998-06-12 Ann Marie Lee"
-    expect send("staff", "RECORD X-1") == "ERR unknown_id"
-  })
-}
-
-test "repeating a merge or an import, or merging a profile with itself, changes nothing" {
-  with_server(() => {
-    import_profiles()
-    expect send("staff", "MERGE E-2 E-2") == "OK E-2"
-    for _ in 0..2 { expect send("staff", "MERGE E-2 R-7") == "OK R-7" }
-    import_profiles()
-    expect send("staff", "MERGE E-2 E-2") == "OK R-7"
-  })
-}
-
-test "a merge that names an unknown identifier is refused" {
-  with_server(() => {
-    import_profiles()
-    for ids in ["R-7 X", "X R-7", "X X"] { expect send("staff", "MERGE {ids}") == "ERR unknown_id" }
-  })
-}
-
-test "merges come back from the log after a power failure, and from a snapshot after a stop" {
-  with_server(() => {
-    import_profiles()
-    expect send("first", "MERGE E-2 D-9") == "OK D-9"
-    restart(:power_loss)
-    expect send("second", "LOOKUP E-2") == "OK D-9 2004-01-20 Dr Ann Lee"
-
-    since = checkpoint()
-    restart(:clean_stop)
-    expect since.exit_codes() == [0]
-    expect send("third", "LOOKUP E-2") == "OK D-9 2004-01-20 Dr Ann Lee"
-    expect send("third", "MERGE R-7 E-2") == "OK R-7"
-    expect send("third", "LOOKUP D-9") == "OK R-7 1998-06-12 Ann Marie Lee"
-  })
-}
-
-test "a name keeps its marks of text direction, but needs more than those" {
-  sarah = "H-1 2001-06-01 שרה כהן"
-  sara = "L-1 1999-05-20 \u{200e}Sara Cohen"
-  layla = "A-1 2004-07-01 ليلى\u{61c} حداد"
-  with_server(() => {
-    expect send("import", "ADD {sarah}\u{200f}") == "OK"
-    expect send("door", "LOOKUP H-1") == "OK {sarah}\u{200f}"
-    expect send("import", "ADD {sarah}\u{200f}") == "OK"
-    expect send("import", "ADD {sarah}") == "ERR id_taken"
-
-    expect send_all("import", ["ADD {sara}", "ADD {layla}"]) == ["OK", "OK"]
-    expect send("staff", "MERGE H-1 L-1") == "OK L-1"
-    restart(:clean_stop)
-    expect send_all("later", ["LOOKUP H-1", "LOOKUP A-1"]) == ["OK {sara}", "OK {layla}"]
-
-    for name in ["\u{200f}", "\u{200f} \u{200e}", "Ann\u{202e}eeL", "Ann\u{2066}Lee"] {
-      expect send("later", "ADD X-1 2001-06-01 {name}") == "ERR bad_name"
-    }
-
-    expect send("later", "LOOKUP X-1") == "ERR unknown_id"
-    expect send("later", "ADD X-2 2001-06-01 {"a".repeat(510)}\u{200f}") == "ERR bad_name"
-    expect send("later", "ADD X-2 2001-06-01 {"a".repeat(509)}\u{200f}") == "OK"
-    expect send("later", "ADD X-3\u{200f} 2001-06-01 Ann Lee") == "ERR bad_id"
-  })
-}
-
-test "an invisible name is refused, but its characters may stand beside others" {
-  with_server(() => {
-    check_replies("staff", [
-      ("ADD D-5 2012-03-01 A. Lee", "OK"),
-      ("CORRECT D-5 2012-03-01 \u{200b}", "ERR bad_name"),
-      ("RECORD D-5", "OK D-5 2012-03-01 A. Lee"),
-      ("ADD X-1 2001-06-01 \u{a0}", "ERR bad_name"),
-      ("ADD X-1 2001-06-01 \u{3000}", "ERR bad_name"),
-      ("ADD X-1 2001-06-01 \u{feff}", "ERR bad_name"),
-      ("ADD X-1 2001-06-01 \u{200f}\u{200b}", "ERR bad_name"),
-      ("ADD X-1 2001-06-01 \u{ad} \u{2060}", "ERR bad_name"),
-      ("ADD X-1 2001-06-01", "ERR bad_arguments"),
-      ("ADD Z-1 1990-01-01 Ann\u{a0}Lee\u{200b}", "OK"),
-      ("RECORD Z-1", "OK Z-1 1990-01-01 Ann\u{a0}Lee\u{200b}"),
-    ])
-  })
-}
-
-// The snapshot that a build which accepted invisible names left at a clean stop, in hex.
-const invisible_names_snapshot = """
-  0a0a0a0a0a0a0a0a0a0a0a0a0a0a0a0a0a0a0a0a0a0a0a0a0a0a0a0a0a0a0a0a0a0a0a0a0a0a0a0a
-  0a0a0a0a0a0a33343132383239363935202332203138340a0a3330393631343130383320302052c1
-  9a8c83df30da4ed85d42c2a019891c434e2d31c19a8c83df30da4ed85d43e2808b19891c434e2d32
-  c19a8c83df30da4ed85d46c2ad20e281a019891c434e2d33c19a8c83df30da4ed85d46e2808fefbb
-  bf19891c434e2d340a0a323138343231333439362031200a
-  """
-
-test "an invisible name that's already saved loads, comes back unchanged and can be corrected" {
-  saved: List<Text> = [
-    "N-1 1990-01-01 \u{a0}",
-    "N-2 1990-01-01 \u{200b}",
-    "N-3 1990-01-01 \u{ad} \u{2060}",
-    "N-4 1990-01-01 \u{200f}\u{feff}",
-  ]
-  snapshot = codec.from_hex(invisible_names_snapshot.replace("\n", "")) else panic("not hex")
-
-  with_server(() => {
-    send_sigterm()
-    scenarios.write_file("data/state_machine.0", "\n{"-".repeat(62)}\n")
-    scenarios.write_file("data/state_machine.1", snapshot)
-    start([])
-    for round, how in [Restart.kill, :clean_stop, :clean_stop] {
-      expect send_all("door-{round}", saved.map(profile => "LOOKUP {profile.cut(' ').0}"))
-        == saved.map(profile => "OK {profile}")
-
-      // This has the next stop write a snapshot of its own.
-      expect send("door-{round}", "ADD {round} 1990-01-01 Bo") == "OK"
-      restart(how)
-    }
-
-    check_replies("staff", [
-      ("ADD N-1 1990-01-01 \u{a0}", "ERR bad_name"),
-      ("CORRECT N-1 1990-01-01 Ann Lee", "OK"),
-      ("LOOKUP N-1", "OK N-1 1990-01-01 Ann Lee"),
-    ])
-  })
-}
-
-// What may come before, between and after the letters of an exported name.
-table Extra          | chars: Str {
-  left_to_right_mark | "\u{200e}"
-  right_to_left_mark | "\u{200f}"
-  arabic_letter_mark | "\u{61c}"
-  mark_and_spaces    | "\u{200f}  \u{200f}"
-  no_break_space     | "\u{a0}"
-  non_joiner         | "\u{200c}"
-  combining_accent   | "\u{301}"
-  nothing            | ""
-}
-
-test "a name comes back as it was sent, also after each kind of restart" (drawn: [[Extra; 4]; 8]) {
-  scripts = [("An", "n"), ("שר", "ה"), ("ليل", "ى"), ("李", "明")]
-  profiles = List.filled_by(drawn.size, i => {
-    (head, tail) = scripts[i % scripts.size]
-    [a, b, c, d] = drawn[i]
-    "{i} 2001-06-01 {a.chars}{head}{b.chars}{tail}{c.chars}{d.chars}"
-  })
-
-  lookups = List.filled_by(profiles.size, i => "LOOKUP {i}")
-  expected = profiles.map(profile => "OK {profile}")
-  with_server(() => {
-    expect send_all("import", profiles.map(profile => "ADD {profile}")).all(reply => reply == "OK")
-    expect send_all("door", lookups) == expected
-
-    for how in [Restart.power_loss, :upgrade] {
-      restart(how)
-      expect send_all(how.name, lookups) == expected
-    }
-  })
-}
-
-// The proof of snapshots stops short of their bytes and the disk, which this goes through.
-test "300 profiles keep their records and survivors across a snapshot" (seed: u64) {
-  var rng = random.new(seed)
-  dates = ["0000-01-01", "1969-12-31", "1970-01-01", "2000-02-29", "9999-12-31"]
-  ids = List.filled_by(300, i => i.zero_pad(1 + rng.below(64)))
-  adds = ids.map(id => "ADD {id} {dates[rng.below(dates.size)]} Zoë{"李".repeat(rng.below(8))}")
-  merges = List.filled_by(rng.below(400), _ => "MERGE {ids[rng.below(300)]} {ids[rng.below(300)]}")
-  lookups = ids.map(id => "LOOKUP {id}")
-
-  with_server(() => {
-    expect send_all("import", adds).all(reply => reply == "OK")
-    expect send_all("staff", merges).all(reply => reply.starts_with("OK "))
-    before = send_all("before", lookups)
-    expect before.all(reply => reply.starts_with("OK "))
-
-    restart(:upgrade)
-    expect send_all("after", lookups) == before
-
-    // No lookup shows an absorbed profile's record, but only the same one can be added again.
-    expect send_all("after", adds).all(reply => reply == "OK")
-  })
-}
+// ## Scenes
 
 test "each merge is logged once, with the survivor and the identifiers that it absorbed" {
   with_server(() => {
@@ -821,47 +604,6 @@ test "a mark or a release that's unconfirmed is logged with its identifiers" {
       "warn: unconfirmed mark a=\"R-10\" b=\"R-200\" {cause}",
       "warn: unconfirmed release a=\"D-5\" b=\"E-7\" {cause}",
     ]
-  })
-}
-
-test "a preview counts the group that loses, even if it's the larger, and changes nothing" {
-  with_server(() => {
-    import_reeds()
-    check_replies("staff", [("MERGE D-5 E-7", "OK D-5"), ("APART R-200 E-7", "OK")])
-    since = checkpoint()
-    check_replies("staff", [
-      ("PREVIEW E-7 R-10", "OK R-10 2"),
-      ("PREVIEW R-200 R-10", "OK R-10 1"),
-      ("PREVIEW E-7 E-7", "OK D-5 0"),
-      ("PREVIEW E-7 D-5", "OK D-5 0"),
-      ("PREVIEW D-5 R-200", "ERR kept_apart E-7 R-200"),
-      ("PREVIEW X-1 X-1", "ERR unknown_id"),
-      ("PREVIEW D-5", "ERR bad_arguments"),
-      ("LOOKUP E-7", "OK D-5 2012-03-01 J. Reed"),
-    ])
-
-    expect since.log_lines() == []
-  })
-}
-
-test "members are listed 15 at a time, above any identifier" {
-  with_server(() => {
-    for n in reverse 1..=17 {
-      expect send("import", "ADD {n} 1998-06-12 Ann") == "OK"
-      expect send("import", "MERGE {n} 17") == "OK {n}"
-    }
-
-    since = checkpoint()
-    check_replies("staff", [
-      ("MEMBERS 9", "OK 17 1 2 3 4 5 6 7 8 9 10 11 12 13 14 15"),
-      ("MEMBERS 9 15", "OK 17 16 17"),
-      ("MEMBERS 9 zz", "OK 17"),
-      ("MEMBERS 9 z", "OK 17 10 11 12 13 14 15 16 17"),
-      ("MEMBERS 18 1", "ERR unknown_id"),
-      ("MEMBERS 18 é", "ERR bad_id"),
-    ])
-
-    expect since.log_lines() == []
   })
 }
 
