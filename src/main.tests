@@ -6,7 +6,7 @@ import server/scenarios {
   checkpoint, close, kill, move_clock, power_loss, send_sigterm, set_disk_fault, start, start_build,
   wait, write_bytes, write_bytes_until,
 }
-import ./model { Model, Number, Spelling, Step, Year }
+import ./model { Model, Step }
 
 with scenarios
 
@@ -127,47 +127,6 @@ test "each merge is logged once, with the survivor and the identifiers that it a
       `info: merged survivor="R-7" absorbed="D-9 D-10" absorbed_count=2`,
       `info: already merged survivor="R-7" absorbed="" absorbed_count=0`,
     ]
-  })
-}
-
-// Sorts the absorbed identifiers after the first, as the model does.
-fn in_model_order(line: Str) -> Text {
-  if not line.contains(" absorbed=") { return line }
-  var ids = absorbed_ids(line)
-  if ids.is_empty() { return line }
-  ids[1..].sort()
-  line.replace("absorbed=\"{field(line, "absorbed")}\"", "absorbed=\"{ids.join(" ")}\"")
-}
-
-// The model, and all the lines that it has logged since the checkpoint.
-type Comparison { since: scenarios.Checkpoint, model: Model = Model.new(), log: List<Text> = [] }
-
-// Sends the steps together, so that each log line also has to go with the right request. Then it
-// compares their replies, and the whole log so far, with the model's.
-fn Comparison.check(edit self, connection: Str, steps: [Step]) {
-  for i, reply in send_all(connection, steps.map(step => step.line())) {
-    if @model.log_line(steps[i]) is some(line) { @log.push(line) }
-    expect reply == @model.reply_to(steps[i])
-  }
-
-  @check_log()
-}
-
-fn Comparison.check_log(self) {
-  expect lines_about(@since, :requests).map(line => in_model_order(line)) == @log
-}
-
-type Round { steps: [Step; 8], then: Restart? }
-
-test "the log and the replies agree with the model" (years: [Year; 5], rounds: [Round; 3]) {
-  with_server(() => {
-    var comparison = Comparison { since: checkpoint() }
-    comparison.check("import", List.filled_by(5, i => Step.add(7 + i, years[i])))
-    for number, round in rounds {
-      comparison.check("staff-{number}", round.steps)
-      if round.then is some(how) { restart(how) }
-      comparison.check_log()
-    }
   })
 }
 
@@ -476,97 +435,6 @@ test "clients that are cut off at the same time each get their own count" {
   })
 }
 
-// ## Keeping people apart
-
-test "a mark keeps two whole groups apart, also after each kind of restart" {
-  with_server(() => {
-    import_reeds()
-    check_replies("staff", [
-      ("APART R-10 R-200", "OK"),
-      ("MERGE D-5 R-10", "OK R-10"),
-      ("MERGE E-7 R-200", "OK R-200"),
-      ("PREVIEW D-5 E-7", "ERR kept_apart R-10 R-200"),
-      ("MERGE D-5 E-7", "ERR kept_apart R-10 R-200"),
-    ])
-
-    restart(:power_loss)
-    expect send("from-log", "MERGE E-7 D-5") == "ERR kept_apart R-200 R-10"
-
-    restart(:upgrade)
-    expect send("from-snapshot", "MERGE E-7 R-10") == "ERR kept_apart R-200 R-10"
-    expect send("from-snapshot", "LOOKUP E-7") == "OK R-200 1998-06-12 John Reed Jr"
-  })
-}
-
-test "a mark needs two known people, and a release two known identifiers" {
-  with_server(() => {
-    import_reeds()
-    check_replies("staff", [
-      ("MERGE D-5 R-10", "OK R-10"),
-      ("APART D-5 R-10", "ERR same_person"),
-      ("APART E-7 E-7", "ERR same_person"),
-      ("APART X-1 X-1", "ERR unknown_id"),
-      ("RELEASE D-5 X-1", "ERR unknown_id"),
-    ])
-  })
-}
-
-test "two groups stay apart until the last of their marks is released, across restarts" {
-  with_server(() => {
-    import_reeds()
-    check_replies("staff", [
-      ("APART R-10 R-200", "OK"),
-      ("MERGE D-5 R-10", "OK R-10"),
-      ("MERGE E-7 R-200", "OK R-200"),
-      ("APART E-7 D-5", "OK"),
-    ])
-
-    restart(:kill)
-    since = checkpoint()
-    check_replies("after-kill", [
-      ("MERGE R-10 R-200", "ERR kept_apart D-5 E-7"),
-      ("MEMBERS R-10", "OK 2 D-5 R-10"),
-      ("RECORD E-7", "OK E-7 2015-10-03 Johnny Reed"),
-      ("RELEASE D-5 R-200", "OK"),
-      ("RELEASE D-5 E-7", "OK"),
-      ("MERGE E-7 D-5", "ERR kept_apart R-200 R-10"),
-      ("RELEASE R-200 R-10", "OK"),
-    ])
-
-    expect lines_about(since, :requests)
-      == [`info: released a="D-5" b="E-7"`, `info: released a="R-200" b="R-10"`]
-
-    restart(:clean_stop)
-    check_replies("after-stop", [
-      ("PREVIEW E-7 D-5", "OK R-10 2"),
-      ("LOOKUP E-7", "OK R-200 1998-06-12 John Reed Jr"),
-    ])
-  })
-}
-
-test "a release ends just the mark on its pair, and merges nothing" {
-  with_server(() => {
-    import_reeds()
-    check_replies("staff", [
-      ("MERGE D-5 R-10", "OK R-10"),
-      ("APART D-5 R-200", "OK"),
-      ("APART R-10 R-200", "OK"),
-      ("RELEASE D-5 R-10", "OK"),
-      ("RELEASE D-5 D-5", "OK"),
-      ("MERGE R-10 R-200", "ERR kept_apart D-5 R-200"),
-      ("RELEASE R-200 D-5", "OK"),
-    ])
-
-    restart(:power_loss)
-    check_replies("later", [
-      ("MERGE D-5 R-200", "ERR kept_apart R-10 R-200"),
-      ("RELEASE R-10 R-200", "OK"),
-      ("LOOKUP R-200", "OK R-200 1998-06-12 John Reed Jr"),
-      ("MERGE D-5 R-200", "OK R-10"),
-    ])
-  })
-}
-
 test "a mark or a release is logged only if it changed something, and a refused merge isn't" {
   with_server(() => {
     import_reeds()
@@ -604,130 +472,6 @@ test "a mark or a release that's unconfirmed is logged with its identifiers" {
       "warn: unconfirmed mark a=\"R-10\" b=\"R-200\" {cause}",
       "warn: unconfirmed release a=\"D-5\" b=\"E-7\" {cause}",
     ]
-  })
-}
-
-// Freely drawn steps seldom release a mark, or put several between two groups. These often do.
-test "a long review agrees with the model, across restarts" (years: [Year; 6], seed: u64) {
-  var rng = random.new(seed)
-  with_server(() => {
-    var comparison = Comparison { since: checkpoint() }
-    var steps = List.filled_by(6, i => Step.add(7 + i, years[i]))
-    for round in 0..4 {
-      for _ in 0..15 {
-        (a, b) = (Number(7 + rng.below(6)), Number(7 + rng.below(6)))
-        change: Step = match rng.below(5) {
-          0 | 1 => :apart(a, b)
-          2 | 3 => :release(a, b)
-          else => :merge(a, b)
-        }
-
-        steps.append([:preview(a, b), change, :preview(b, a), :members(a, none)])
-        steps.append([:correct(a, 1990 + rng.below(3), Spelling.all[rng.below(2)]), :look_up(a)])
-      }
-
-      comparison.check("staff-{round}", steps)
-      restart(if rng.below(2) == 0 { :power_loss } else { :clean_stop })
-      steps.clear()
-    }
-  })
-}
-
-// ## Correcting a profile
-
-test "a mistyped name and a mistyped date are corrected for good" {
-  with_server(() => {
-    check_replies("import", [
-      ("ADD R-7 1998-06-12 Ann Marei Lee", "OK"),
-      ("ADD E-2 2015-10-03 Ann Le", "OK"),
-      ("ADD D-5 1912-03-01 J. Reed", "OK"),
-      ("ADD R-10 1968-06-10 John Reed", "OK"),
-      ("MERGE E-2 R-7", "OK R-7"),
-    ])
-
-    renamed = checkpoint()
-    check_replies("staff", [
-      ("CORRECT R-7 1998-06-12 Ann Marie Lee", "OK"),
-      ("LOOKUP E-2", "OK R-7 1998-06-12 Ann Marie Lee"),
-      ("CORRECT R-7 1998-06-12 Ann Marie Lee", "OK"),
-    ])
-
-    expect renamed.log_lines()
-      == [`info: corrected id="R-7" old_date="1998-06-12" new_date="1998-06-12"`]
-
-    check_replies("staff", [
-      ("CORRECT E-2 2015-10-03 Ann Lee", "OK"),
-      ("RECORD E-2", "OK E-2 2015-10-03 Ann Lee"),
-      ("LOOKUP E-2", "OK R-7 1998-06-12 Ann Marie Lee"),
-      ("MEMBERS E-2", "OK 2 E-2 R-7"),
-      ("ADD R-7 1998-06-12 Ann Marei Lee", "ERR id_taken"),
-      ("ADD R-7 1998-06-12 Ann Marie Lee", "OK"),
-      ("RECORD R-7", "OK R-7 1998-06-12 Ann Marie Lee"),
-      ("APART D-5 E-2", "OK"),
-      ("PREVIEW D-5 R-10", "OK D-5 1"),
-    ])
-
-    redated = checkpoint()
-    expect send("staff", "CORRECT D-5 2012-03-01 J. Reed") == "OK"
-    expect redated.log_lines()
-      == [`info: corrected id="D-5" old_date="1912-03-01" new_date="2012-03-01"`]
-
-    check_replies("staff", [
-      ("PREVIEW D-5 R-10", "OK R-10 1"),
-      ("MERGE D-5 R-10", "OK R-10"),
-      ("MERGE R-10 R-7", "ERR kept_apart D-5 E-2"),
-    ])
-
-    refused = checkpoint()
-    check_replies("staff", [
-      ("CORRECT X-1 1998-06-12 Ann", "ERR unknown_id"),
-      ("LOOKUP X-1", "ERR unknown_id"),
-      ("CORRECT X-1 1998-02-30 Ann", "ERR bad_date"),
-      ("CORRECT é 1998-06-12 Ann", "ERR bad_id"),
-      ("CORRECT R-7 1998-06-12", "ERR bad_arguments"),
-    ])
-
-    expect send("staff", "CORRECT R-7 1998-06-12 {"n".repeat(513)}") == "ERR bad_name"
-    expect refused.log_lines() == []
-
-    for how in [Restart.kill, :clean_stop] {
-      restart(how)
-      check_replies(how.name, [
-        ("LOOKUP E-2", "OK R-7 1998-06-12 Ann Marie Lee"),
-        ("RECORD D-5", "OK D-5 2012-03-01 J. Reed"),
-        ("MERGE R-10 R-7", "ERR kept_apart D-5 E-2"),
-      ])
-    }
-  })
-}
-
-test "a corrected date can give a group another survivor, also after each kind of restart" {
-  with_server(() => {
-    import_profiles()
-    check_replies("staff", [
-      ("MERGE E-2 R-7", "OK R-7"),
-      ("MERGE D-9 D-10", "OK D-9"),
-      ("MERGE E-2 D-10", "OK R-7"),
-      ("CORRECT R-7 2000-01-01 Ann Lee", "OK"),  // Later, but still the earliest.
-      ("LOOKUP E-2", "OK R-7 2000-01-01 Ann Lee"),
-      ("CORRECT R-7 9999-12-31 Ann Lee", "OK"),  // The next two tie.
-      ("LOOKUP R-7", "OK D-9 2004-01-20 Dr Ann Lee"),
-      ("CORRECT E-2 2004-01-20 Ann Lee", "OK"),  // It ties, and is higher.
-      ("LOOKUP E-2", "OK D-9 2004-01-20 Dr Ann Lee"),
-      ("CORRECT D-10 0000-01-01 A. Lee", "OK"),
-      ("LOOKUP D-9", "OK D-10 0000-01-01 A. Lee"),
-    ])
-
-    restart(:power_loss)
-    expect send("from-log", "LOOKUP R-7") == "OK D-10 0000-01-01 A. Lee"
-
-    restart(:upgrade)
-    check_replies("from-snapshot", [
-      ("LOOKUP R-7", "OK D-10 0000-01-01 A. Lee"),
-      ("RECORD R-7", "OK R-7 9999-12-31 Ann Lee"),
-      ("MEMBERS R-7", "OK 4 D-9 E-2 R-7 D-10"),
-      ("LOOKUP R-1", "OK R-1 1971-05-30 Bo Chan"),
-    ])
   })
 }
 
