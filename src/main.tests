@@ -1,12 +1,12 @@
 // These tests run the real main on a simulated network, disk and clock.
-import concurrency_check { Call, Timing }
 import random
 import tasks
 import server/scenarios {
   checkpoint, close, kill, move_clock, power_loss, send_sigterm, set_disk_fault, start, start_build,
   wait, write_bytes, write_bytes_until,
 }
-import ./model { Model, Step }
+import ./model { Step }
+import ./scenes/history { add_five, run_clients, run_in_turn }
 
 with scenarios
 
@@ -278,80 +278,6 @@ test "a correction that's unconfirmed is logged with its identifier, and no name
   })
 }
 
-// ## Races and failures
-
-type History = List<Call<Step, Text>>
-
-// Returns the reply, or none if the client can't tell what became of its request.
-fn attempt(connection: Str, step: Step) -> Text? {
-  reply = send(connection, step.line())
-  if reply is not "" | "ERR unconfirmed" { return reply }
-  close(connection)  // so that a late reply isn't taken for the next request's
-  none
-}
-
-// Runs the clients at the same time, each with its own steps and connection.
-fn run_clients(name: Str, clients: [List<Step>]) -> History {
-  pace = Timing { gaps: [0s, 1ms, 150ms] }
-  calls = tasks.map_index(clients.size, client => {
-    clients[client].map(step => {
-      concurrency_check.call_or_unknown(step, pace, each => attempt("{name}-{client}", each))
-    })
-  })
-
-  concurrency_check.merge(calls)
-}
-
-// Each of these has to be answered, so that a server that stays down can't pass.
-fn run_in_turn(name: Str, steps: List<Step>) -> History {
-  calls = run_clients(name, [steps])
-  expect calls.all(call => call.result is some(reply) and reply != "ERR unavailable")
-  calls
-}
-
-fn add_five() -> History {
-  run_in_turn("import", [
-    :add(7, 1992),
-    :add(8, 1991),
-    :add(9, 1991),
-    :add(10, 1991),
-    :add(11, 1990),
-  ])
-}
-
-fn look_up_all(name: Str) -> History { run_in_turn(name, List.filled_by(6, i => :look_up(7 + i))) }
-
-// Returns a call whose reply the model can't give, in any order that the calls' times allow.
-fn unexplained(calls: History) -> Call<Step, Text>? {
-  concurrency_check.find_violation(Model.new(), calls, (model, call) => {
-    call.result == "ERR unavailable" or call.result == model.reply_to(call.request)
-  })
-}
-
-test "clients that act at once get answers that they could have got by taking turns" {
-  with_server(() => {
-    before = add_five()
-    during = simulate(only: [], () => run_clients("client", [
-      [:merge(7, 10), :look_up(7), :merge(12, 7)],
-      [:merge(10, 9), :add(12, 1990), :look_up(10)],
-      [:merge(8, 7), :add(12, 1992), :merge(11, 9)],
-      [:look_up(7), :look_up(10), :look_up(12), :look_up(7)],
-    ]))
-
-    expect during.all(call => call.result is some(reply) and reply != "ERR unavailable")
-    expect unexplained(before + during + look_up_all("after")) is none
-  })
-}
-
-test "so do clients with any requests" (a: [Step; 4], b: [Step; 4], c: [Step; 4]) {
-  with_server(() => {
-    before = add_five()
-    during = run_clients("client", [a.list(), b.list(), c.list()])
-    expect during.all(call => call.result is some(reply) and reply != "ERR unavailable")
-    expect unexplained(before + during + look_up_all("after")) is none
-  })
-}
-
 // Returns who lost their place in this line of the log, and to whom.
 fn succession(line: Str) -> (Text, Text)? {
   if line.contains(" former_survivor=") {
@@ -379,131 +305,6 @@ test "whoever follows the log has the survivors that lookups give" (clients: [[S
 
     for i, survivor in followed {
       expect send("door", "LOOKUP {7 + i}").starts_with("OK {survivor} ")
-    }
-  })
-}
-
-fn send_at_once(first: Str, second: Str) -> (Text, Text) {
-  simulate(only: [], () => tasks.all(() => send("first", first), () => send("second", second)))
-}
-
-test "of two merges that a mark doesn't allow together, one wins" {
-  with_server(() => {
-    for id in ["A", "B", "X"] { expect send("import", "ADD {id} 1998-06-12 Ann") == "OK" }
-    expect send("staff", "APART A B") == "OK"
-    expect send_at_once("MERGE X A", "MERGE X B") is ("OK A", "ERR kept_apart A B")
-      | ("ERR kept_apart B A", "OK B")
-  })
-}
-
-test "of a mark and a merge of the same pair, one wins" {
-  with_server(() => {
-    for id in ["P", "Q"] { expect send("import", "ADD {id} 1998-06-12 Ann") == "OK" }
-    expect send_at_once("APART P Q", "MERGE P Q") is ("OK", "ERR kept_apart P Q")
-      | ("ERR same_person", "OK P")
-  })
-}
-
-// This runs many times, each with a different fault inside `simulate`: a crash, a power loss, a
-// full disk or a failed sync, at each write and sync in turn.
-test "whatever fails, what any client was told stays true" {
-  with_server(() => {
-    before = add_five()
-    during = simulate(() => run_clients("client", [
-      [:merge(7, 10), :add(12, 1990)],
-      [:merge(10, 9), :merge(12, 8)],
-      [:look_up(7), :look_up(10), :look_up(8)],
-    ]))
-
-    after = look_up_all("after")
-    last_write = run_in_turn("last", [:merge(11, 8)])
-    restart(:power_loss)
-    expect unexplained(before + during + after + last_write + look_up_all("restarted")) is none
-  })
-}
-
-// A preview shows a mark without changing anything.
-fn preview_all(name: Str) -> History {
-  pairs = List.filled_by(25, i => (7 + i / 5, 7 + i % 5)).filter(((a, b)) => a < b)
-  run_in_turn(name, pairs.map(((a, b)) => :preview(a, b)))
-}
-
-test "whatever fails, a mark that was confirmed stands until it's released" {
-  with_server(() => {
-    before = add_five() + run_in_turn("staff", [:apart(7, 8), :apart(10, 11)])
-    during = simulate(() => run_clients("client", [
-      [:merge(9, 7), :release(11, 10)],
-      [:merge(9, 8), :apart(9, 10)],
-      [:preview(9, 8), :merge(10, 11)],
-    ]))
-
-    after = preview_all("after")
-    restart(:power_loss)
-    expect unexplained(before + during + after + preview_all("restarted")) is none
-  })
-}
-
-fn read_records(name: Str) -> History {
-  run_in_turn(name, List.filled_by(5, i => :record(7 + i))) + look_up_all(name)
-}
-
-// Two clients correct one survivor differently, while a third merges its group.
-test "whatever fails, a confirmed correction stands until the next one" {
-  with_server(() => {
-    before = add_five() + run_in_turn("staff", [:merge(7, 11), :apart(7, 8)])
-    during = simulate(() => run_clients("client", [
-      [:correct(11, 1992, :plain), :add(11, 1990)],
-      [:correct(11, 1991, :titled), :correct(8, 1990, :titled)],
-      [:merge(11, 10), :look_up(7)],
-    ]))
-
-    after = read_records("after")
-    restart(:power_loss)
-    restarted = read_records("restarted") + preview_all("restarted")
-    expect unexplained(before + during + after + restarted) is none
-  })
-}
-
-// Takes the steps, and then stops and starts the server with each fault in turn. What `read_back`
-// finds afterward has to agree with the model.
-fn check_snapshot_faults(steps: List<Step>, read_back: fn(Str) -> History) {
-  with_server(() => {
-    before = add_five() + run_in_turn("staff", steps)
-    simulate(() => restart(:clean_stop))
-    expect unexplained(before + read_back("after")) is none
-  })
-}
-
-test "whatever fails while a snapshot is saved or loaded, no merge is lost" {
-  check_snapshot_faults([:merge(7, 10), :merge(8, 9), :merge(7, 9)], look_up_all)
-}
-
-test "whatever fails while a snapshot is saved or loaded, no mark is lost or brought back" {
-  steps: List<Step> = [:apart(7, 8), :apart(9, 10), :apart(7, 11), :merge(7, 10), :release(11, 7)]
-  check_snapshot_faults(steps, preview_all)
-}
-
-test "whatever fails while a snapshot is saved or loaded, no correction is lost" {
-  steps: List<Step> = [:merge(7, 11), :correct(11, 1992, :titled), :correct(9, 1991, :titled)]
-  check_snapshot_faults(steps, read_records)
-}
-
-// A fault may cost an unconfirmed merge its line, but not one that a client was told had succeeded.
-test "whatever fails, a confirmed merge is logged, and a logged merge is kept" {
-  with_server(() => {
-    _ = add_five()
-    since = checkpoint()
-    during = simulate(() => run_clients("client", [[:merge(7, 8)], [:merge(10, 9)]]))
-    restart(:power_loss)
-
-    for (absorbed, survivor) in [(7, 8), (10, 9)] {
-      line = "info: merged survivor=\"{survivor}\" absorbed=\"{absorbed}\" absorbed_count=1"
-      times_logged = lines_about(since, :merges).count(each => each == line)
-      expect times_logged <= 1
-      if during.any(call => call.result == "OK {survivor}") { expect times_logged == 1 }
-      if times_logged == 1 {
-        expect send("door", "LOOKUP {absorbed}").starts_with("OK {survivor} ")
-      }
     }
   })
 }
