@@ -18,10 +18,13 @@ fn port() -> net.Port {
   port else panic("PORT isn't set")
 }
 
-pub fn start_server(options: exec.Start = exec.Start {}, folder: Str = "data") -> exec.Child {
+pub fn server_command(folder: Str) -> Command {
   program = Env.get("PROGRAM") else panic("PROGRAM isn't set")
-  command = exec.any_program(program, ["--listen", "127.0.0.1:{port()}", "--data", folder])
-  :started(server) = exec.start(command, exec.Start { ..options, output: :pipe })
+  exec.any_program(program, ["--listen", "127.0.0.1:{port()}", "--data", folder])
+}
+
+pub fn start_server(options: exec.Start = exec.Start {}, folder: Str = "data") -> exec.Child {
+  :started(server) = exec.start(server_command(folder), exec.Start { ..options, output: :pipe })
     else panic("the server didn't start")
   if Exec.stream(server, :output)?.next() is none { panic("the server didn't listen") }
   server

@@ -52,19 +52,34 @@ fn check_unread_import() {
   check_no_warning(() => check(1, count, n => ("ADD {profile("p", n)}", "OK")))
 }
 
-fn check_unfinished_line() {
-  lines = warning_of(() => {
-    connection = connect_and_send("ADD L-1 2000-01-01 One\nADD L-2 2000-01-01 Tw")
-    Net.shutdown(connection)
-    replies = read_to_end(connection)
-    if replies != "OK\nERR unfinished\n".bytes { panic("the client got {replies.utf8_lossy()}") }
-  })
+// The client sends these bytes, closes its sending side and reads to the end.
+fn check_half_close(sent: Str, expected: Str) {
+  connection = connect_and_send(sent)
+  Net.shutdown(connection)
+  replies = read_to_end(connection)
+  if replies != expected.bytes { panic("{sent} gave {replies.utf8_lossy()}") }
+}
 
-  if lines != 1 {
-    panic("an unfinished second line was logged with lines={lines}")
+fn check_unfinished_lines() {
+  check_reply("ADD 8 2000-02-29 Ann", "OK")
+  for (sent, replies, handled) in [
+    ("ADD L-1 2000-01-01 One\nADD L-2 2000-01-01 Tw", "OK\n", 1),
+    ("LOOKUP 8\n ", "OK 8 2000-02-29 Ann\n", 1),
+    ("LOOKUP 8\r", "", 0),
+    ("GET / HTTP/1.1", "", 0),
+  ] {
+    lines = warning_of(() => check_half_close(sent, "{replies}ERR unfinished\n"))
+    if lines != handled { panic("{sent} was logged with lines={lines}") }
   }
 
   check_reply("LOOKUP L-2", "ERR unknown_id")
+}
+
+// Only a first line is taken for HTTP.
+fn check_bad_command_after_lookup() {
+  check_no_warning(() => {
+    check_half_close("LOOKUP 8\nGET / HTTP/1.1\n", "OK 8 2000-02-29 Ann\nERR bad_command\n")
+  })
 }
 
 fn check_reset_after_lookup() {
@@ -135,7 +150,8 @@ fn check_stop(take server: exec.Child) {
 fn main() {
   server = start_server(with_log())
   check_unread_import()
-  check_unfinished_line()
+  check_unfinished_lines()
+  check_bad_command_after_lookup()
   check_reset_after_lookup()
   check_every_leaving()
   check_late_readers()

@@ -1,6 +1,6 @@
 // How lines are read and answered, and when a connection is closed.
 import server/scenarios { checkpoint, set_disk_fault, wait, write_bytes, write_bytes_until }
-import ../main { import_profiles, is_closed, lines_about, send, with_server }
+import ../main { check_replies, import_profiles, is_closed, lines_about, send, with_server }
 
 with scenarios
 
@@ -12,6 +12,18 @@ test "a bad argument leaves the connection open, and a line that isn't a command
     expect reply.bytes() == "ERR bad_arguments\nERR bad_command\n"
     expect reply.is_closed()
     expect send("door", "LOOKUP R-7") == "ERR unknown_id"
+  })
+}
+
+test "a malformed request is refused for its first fault, even if its identifier is unknown" {
+  with_server(() => {
+    check_replies("staff", [
+      ("ADD é 1900-02-29 \u{200b}", "ERR bad_id"),
+      ("ADD 7 1900-02-29 \u{200b}", "ERR bad_date"),
+      ("ADD 7 1998-6-12 Ann", "ERR bad_date"),
+      ("CORRECT 7 2000-02-29 \u{200b}", "ERR bad_name"),
+      ("MERGE 7 é", "ERR bad_id"),
+    ])
   })
 }
 

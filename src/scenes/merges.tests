@@ -1,7 +1,7 @@
 // Adding profiles, merging them and finding the survivor.
 import random
 import server/scenarios { checkpoint }
-import ../main { import_profiles, restart, send, send_all, with_server }
+import ../main { check_replies, import_profiles, restart, send, send_all, with_server }
 
 with scenarios
 
@@ -35,6 +35,26 @@ test "every identifier in two merged groups finds the earliest record" {
     }
 
     expect send("door", "LOOKUP R-1") == "OK R-1 1971-05-30 Bo Chan"
+  })
+}
+
+test "survivors, members and marks all put a shorter identifier first, and then go by ASCII" {
+  with_server(() => {
+    for id in ["007", "8", "zed", "anna", "Anna"] {
+      expect send("import", "ADD {id} 2000-02-29 Ann") == "OK"
+    }
+
+    check_replies("staff", [
+      ("MERGE 007 8", "OK 8"),
+      ("MERGE anna zed", "OK zed"),
+      ("MERGE anna Anna", "OK zed"),
+      ("MEMBERS zed", "OK 3 zed Anna anna"),
+      ("APART 007 anna", "OK"),
+      ("APART 8 Anna", "OK"),
+      ("APART 007 zed", "OK"),
+      ("MERGE 8 zed", "ERR kept_apart 8 Anna"),
+      ("MERGE zed 8", "ERR kept_apart zed 007"),
+    ])
   })
 }
 

@@ -54,3 +54,19 @@ test "members are listed 15 at a time, above any identifier" {
     expect since.log_lines() == []
   })
 }
+
+test "if a group grows between two pages, the later has its new size, but no lower member" {
+  with_server(() => {
+    for id in ["zed", "anna", "Anna"] {
+      expect send("import", "ADD {id} 2000-02-29 Ann") == "OK"
+      expect send("import", "MERGE {id} zed") == "OK zed"
+    }
+
+    check_replies("staff", [
+      ("MEMBERS zed", "OK 3 zed Anna anna"),
+      ("ADD b 2000-02-29 Ann", "OK"),
+      ("MERGE b anna", "OK b"),
+      ("MEMBERS anna zed", "OK 4 Anna anna"),
+    ])
+  })
+}
