@@ -105,7 +105,7 @@ That a change which gets `ERR unavailable` leaves no trace is only tested.
 
 The reply to `MEMBERS` is only tested, apart from how a group's size is counted. That no query panics is only tested too.
 
-**What's logged** (`log_outcome` in src/talk.stet)
+**What's logged** (`log_outcome` in src/request_log.stet)
 - A merge that succeeded or is unconfirmed always has a line passed to the log, however many warnings came before it.
 - So does a correction that changed something or is unconfirmed, and a mark that's confirmed as made or withdrawn.
 - Nothing is logged for a mark, a release or a correction that's confirmed and changed nothing, for one of the four errors above, or for a query that's answered.
