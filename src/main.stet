@@ -8,6 +8,7 @@ import system
 import tasks
 import server/listener
 import server/state_machine
+import ./ending
 import ./engine { Engine }
 import ./talk
 
@@ -23,7 +24,7 @@ fn serve(address: net.Address) {
     talk.options,
     port => Console.line("listening on {address.line_with_port(port)}"),
     connection => talk.handle_connection(edit connection),
-    talk.send_goodbye,
+    ending.before_close,
   )
   if not has_listened { tasks.quit(1) }
 }

@@ -11,6 +11,13 @@ pub type Reply = state_machine.Reply<Answer, Refusal, Finding>
 // The client gets "ERR" and the case's name.
 pub type BadLine = bad_command | bad_arguments | bad_id | bad_date | bad_name
 
+// The last reply on a connection that ends with no whole line to answer.
+pub table Goodbye | line: Str {
+  too_long        | "ERR too_long\n"
+  unfinished      | "ERR unfinished\n"
+  unavailable     | "ERR unavailable\n"
+}
+
 pub fn parse(line: [u8]) -> Request {
   claim never panics
   claim if succeeds { spells(line.words_n(4), result) }
