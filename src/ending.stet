@@ -16,6 +16,11 @@ const delivery_check_interval = 20ms
 // The lines that one connection has had handled, which means run, refused or found malformed.
 pub data Handled { lines: Size = 0, has_change: Bool = false }
 
+pub fn Handled.add(edit self, lines: Size, has_change: Bool) {
+  @lines += lines
+  if has_change { @has_change = true }
+}
+
 pub fn after_bad_command(edit connection: listener.Connection, handled: Handled) {
   // This goes through the connection, which may still hold the replies that come before it.
   connection.send("{protocol.format_bad_line(:bad_command)}\n") catch reason {

@@ -8,6 +8,19 @@ import ./profile { Id, is_invisible, Name, Profile }
 pub type Request = state_machine.Call<Command, Query>
 pub type Reply = state_machine.Reply<Answer, Refusal, Finding>
 
+// The first word of each request. One that isn't a change is a query.
+table Verb | word: Str | is_change: Bool {
+  add      | "ADD"     | true
+  correct  | "CORRECT" | true
+  merge    | "MERGE"   | true
+  apart    | "APART"   | true
+  release  | "RELEASE" | true
+  look_up  | "LOOKUP"  | false
+  record   | "RECORD"  | false
+  preview  | "PREVIEW" | false
+  members  | "MEMBERS" | false
+}
+
 // The client gets "ERR" and the case's name.
 pub type BadLine = bad_command | bad_arguments | bad_id | bad_date | bad_name
 
@@ -38,26 +51,31 @@ pub fn parse(line: [u8]) -> Request {
         and not is_invisible(text))
   }
 
-  match line.words_n(4) {
-    ["ADD", id, date, name] => :execute(:add(parse_profile(id, date, name)))
-    ["CORRECT", id, date, name] => :execute(:correct(parse_profile(id, date, name)))
-    ["MERGE", a, b] => :execute(:merge(parse_id(a), parse_id(b)))
-    ["APART", a, b] => :execute(:apart(parse_id(a), parse_id(b)))
-    ["RELEASE", a, b] => :execute(:release(parse_id(a), parse_id(b)))
-    ["LOOKUP", id] => :look_up(:look_up(parse_id(id)))
-    ["RECORD", id] => :look_up(:record(parse_id(id)))
-    ["PREVIEW", a, b] => :look_up(:preview(parse_id(a), parse_id(b)))
-    ["MEMBERS", id] => :look_up(:members(parse_id(id), none))
-    ["MEMBERS", id, after] => :look_up(:members(parse_id(id), parse_id(after)))
-    ["ADD" | "CORRECT" | "MERGE" | "APART" | "RELEASE", ..]
-      | ["LOOKUP" | "RECORD" | "PREVIEW" | "MEMBERS", ..] => fail BadLine.bad_arguments
-    else => fail BadLine.bad_command
+  words = line.words_n(4)
+  verb = verb_of(words.first()) else fail BadLine.bad_command
+  match (verb, words[1..]) {
+    (:add, [id, date, name]) => :execute(:add(parse_profile(id, date, name)))
+    (:correct, [id, date, name]) => :execute(:correct(parse_profile(id, date, name)))
+    (:merge, [a, b]) => :execute(:merge(parse_id(a), parse_id(b)))
+    (:apart, [a, b]) => :execute(:apart(parse_id(a), parse_id(b)))
+    (:release, [a, b]) => :execute(:release(parse_id(a), parse_id(b)))
+    (:look_up, [id]) => :look_up(:look_up(parse_id(id)))
+    (:record, [id]) => :look_up(:record(parse_id(id)))
+    (:preview, [a, b]) => :look_up(:preview(parse_id(a), parse_id(b)))
+    (:members, [id]) => :look_up(:members(parse_id(id), none))
+    (:members, [id, after]) => :look_up(:members(parse_id(id), parse_id(after)))
+    else => fail BadLine.bad_arguments
   }
 }
 
 // Whether the line's command is a change, even if the rest of it is malformed.
 pub fn is_change(line: [u8]) -> Bool {
-  line.words_n(4) is ["ADD" | "CORRECT" | "MERGE" | "APART" | "RELEASE", ..]
+  verb_of(line.words().first()) is some(verb) and verb.is_change
+}
+
+fn verb_of(first_word: [u8]?) -> Verb? {
+  word = try first_word
+  Verb.all.first_where(verb => verb.word == word)
 }
 
 // Whether the request is the one that these words ask for.

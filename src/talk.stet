@@ -11,9 +11,10 @@ import ./request_log { log_outcome, Warnings }
 const max_line_size = 1_024
 const max_batch_size = 256  // Other clients wait while the engine runs a batch.
 
-// A lookup's reply is large, and is held until the client reads it. Memory may fill up meanwhile,
-// and a connection that holds much is then killed. So this applies however much is free now.
-const max_batch_lookups = 32
+// A query's reply can be large, and is held until the client reads it. Memory may fill up
+// meanwhile, and a connection that holds much is then killed. So this applies however much is free
+// now.
+const max_batch_queries = 32
 
 // When memory is nearly full, even a whole batch of changes is too much to hold.
 const small_batch_size = 16
@@ -25,14 +26,15 @@ pub const options: listener.Options = listener.Options {
 }
 
 // Requests that arrived together, and so can share one wait for the disk. A bad line ends a batch.
-type Batch { requests: List<Request>, bad_line: BadLine? = none, is_bad_change: Bool = false }
+type Batch {
+  requests: List<Request> = [],
+  bad_line: BadLine? = none,
+  has_change: Bool = false,  // The bad line counts too.
+}
 
-fn count(batch: Batch, edit handled: Handled) {
-  handled.lines += batch.requests.size
-  if batch.bad_line is some(reason) and reason is not :bad_command { handled.lines += 1 }
-  if batch.is_bad_change or batch.requests.any(request => request is :execute(_)) {
-    handled.has_change = true
-  }
+// A malformed request counts as handled, but a line that ends the connection doesn't.
+fn Batch.handled_lines(self) -> Size {
+  @requests.size + Int(@bad_line is some(reason) and reason is not :bad_command)
 }
 
 // The client may be speaking another protocol, so its later lines mustn't run as commands.
@@ -64,7 +66,9 @@ fn answer_batch(
 ) {
   connection.mark_idle()  // A shutdown doesn't wait for a connection that is between requests.
   batch = read_batch(edit connection)
-  count(batch, edit handled)  // Nothing can fail between here and running them, but sending can.
+
+  // Nothing can fail between counting the lines and running them, but sending their replies can.
+  handled.add(batch.handled_lines(), batch.has_change)
   Batch { requests, bad_line, .. } = take batch
   connection.send(answer(requests, edit warnings))
 
@@ -86,24 +90,26 @@ fn answer(take requests: List<Request>, edit warnings: Warnings) -> Text {
 
 // Waits for one line, and then takes those that have already arrived.
 fn read_batch(edit connection: listener.Connection) -> Batch {
-  var requests = List<Request>(), lookups = 0
+  var batch = Batch {}, queries = 0
   loop {
     line = connection.read_line(max_line_size)
+    batch.has_change = batch.has_change or protocol.is_change(line)
     request = protocol.parse(line) catch reason {
-      return Batch { requests, bad_line: reason, is_bad_change: protocol.is_change(line) }
+      batch.bad_line = reason
+      return batch
     }
 
-    if request is :look_up(_) { lookups += 1 }
-    requests.push(request)
+    if request is :look_up(_) { queries += 1 }
+    batch.requests.push(request)
 
     // A line that's too long is left for the next batch, so that this one is still answered.
     has_next_line = connection.buffered().first_items(max_line_size + 1).has('\n')
-    if not has_next_line or is_batch_full(requests.size, lookups) { return Batch { requests } }
+    if not has_next_line or is_batch_full(batch.requests.size, queries) { return batch }
   }
 }
 
-fn is_batch_full(size: Size, lookups: Int) -> Bool {
+fn is_batch_full(size: Size, queries: Int) -> Bool {
   size == max_batch_size
-    or lookups == max_batch_lookups
+    or queries == max_batch_queries
     or (size == small_batch_size and not config.has_memory_for_growth())
 }
