@@ -82,7 +82,7 @@ The warning is logged for every `ERR unfinished`. It's also logged if a change w
 ## What's proved
 All the proofs assume that memory doesn't run out, and that Stet's libraries do what they claim. Each covers one part of the server. That the parts are joined up correctly, from a request's line to its reply, the log and the disk, is only tested.
 
-**The profiles in memory** (src/profile.stet, src/union_find.stet, src/marks.stet, src/bundle.stet, src/leaders.stet and src/directory.stet)
+**The profiles in memory** (src/profile.stet, src/union_find.stet, src/mark.stet, src/bundle.stet, src/marks.stet, src/leaders.stet and src/directory.stet)
 - Every identifier that was added looks up one surviving profile, and the survivor's own identifier looks up itself.
 - Of two profiles with different identifiers, the earlier survives, or the one with the lower identifier if they tie, in either argument order. A group's survivor would win against each of its members, also after any correction.
 - Two identifiers with a mark on them never have the same survivor.

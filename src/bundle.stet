@@ -4,7 +4,7 @@
 // out here. This keeps the marks in short runs, as that does, and has no count.
 must not panic
 
-import ./marks { lists, Mark, Pair }
+import ./mark { Mark, Pair }
 
 // A run is split when it reaches this size, which is just before its list would double its room.
 const max_run_size = 256
@@ -98,7 +98,9 @@ pub fn Bundle.lowest(self) -> Mark? {
 pub fn Bundle.list(self, edit pairs: List<Pair>) {
   from self
 
-  claim every mark: Mark { lists(pairs, mark) == (lists(old pairs, mark) or @has(mark)) }
+  claim every mark: Mark {
+    mark.is_among(pairs) == (mark.is_among(old pairs) or @has(mark))
+  }
 
   for run in @runs {
     for mark in run { pairs.push((mark.near, mark.far)) }

@@ -8,7 +8,8 @@ import bytes { Bytes }
 import time
 import server/state_machine
 import ./leaders { fit_after_join, Leaders }
-import ./marks { lists, Mark, Marks, Pair }
+import ./mark { Mark, Pair }
+import ./marks { Marks }
 import ./profile { choose_survivor, Id, Profile }
 import ./roster { Rosters }
 import ./union_find { UnionFind }
@@ -460,7 +461,7 @@ fn Directory.marked_pairs(self) -> List<Pair> {
   }
 
   pairs = @marks.pairs()
-  prove every pair in pairs { lists(pairs, Mark { near: pair.0, far: pair.1 }) }
+  prove every pair in pairs { Mark { near: pair.0, far: pair.1 }.is_among(pairs) }
   pairs
 }
 

@@ -4,7 +4,7 @@ import bytes { Bytes }
 import error
 import server/state_machine
 import ./directory { Correction, Directory, is_pair, Members, Merge, Preview, Refusal }
-import ./marks { Mark }
+import ./mark { Mark }
 import ./profile { choose_survivor, Id, Profile }
 
 pub type Command = add(Profile) | merge(Id, Id) | apart(Id, Id) | release(Id, Id) | correct(Profile)

@@ -6,28 +6,13 @@
 must not panic
 
 import ./bundle { Bundle }
-import ./profile { Id, is_lower }
-
-// A mark as one group sees it: `near` is in that group, and `far` is in the other.
-pub data Mark { near: Id, far: Id }
-
-pub fn Mark.reversed(self) -> Mark { Mark { near: @far, far: @near } }
-
-pub spec fn Mark.is_before(self, other: Mark) -> Bool {
-  is_lower(@near, other.near) or (@near == other.near and is_lower(@far, other.far))
-}
-
-// A mark's two identifiers. They're borrowed, so that a snapshot needs little memory.
-pub type Pair = (read Id, read Id)
-
-pub spec fn lists(pairs: [Pair], mark: Mark) -> Bool {
-  any pair in pairs { pair.0 == mark.near and pair.1 == mark.far }
-}
+import ./mark { Mark, Pair }
 
 // A group with no marks has no entry, and so costs nothing.
 type Bundles = Map<Size, Map<Size, Bundle>>
 
-spec fn holds(bundles: Bundles, from: Size, to: Size, mark: Mark) -> Bool {
+// Whether the mark is in the bundle from one group to another.
+spec fn is_filed(bundles: Bundles, from: Size, to: Size, mark: Mark) -> Bool {
   bundles.get(from) is some(row) and row.get(to) is some(bundle) and bundle.has(mark)
 }
 
@@ -38,10 +23,10 @@ fn bundle_for(edit bundles: Bundles, from: Size, to: Size) -> edit Bundle {
 
 // Adds a mark as one group sees it, and returns whether it's new.
 fn file(edit bundles: Bundles, from: Size, to: Size, mark: Mark) -> Bool {
-  claim result == not holds(old bundles, from, to, mark)
+  claim result == not is_filed(old bundles, from, to, mark)
   claim every g: Size, h: Size, each: Mark {
-    holds(bundles, g, h, each)
-      == (holds(old bundles, g, h, each) or (g == from and h == to and each == mark))
+    is_filed(bundles, g, h, each)
+      == (is_filed(old bundles, g, h, each) or (g == from and h == to and each == mark))
   }
 
   bundle_for(edit bundles, from, to).add(mark)
@@ -49,10 +34,10 @@ fn file(edit bundles: Bundles, from: Size, to: Size, mark: Mark) -> Bool {
 
 // Removes a mark as one group sees it, along with whatever that leaves empty.
 fn unfile(edit bundles: Bundles, from: Size, to: Size, mark: Mark) -> Bool {
-  claim result == holds(old bundles, from, to, mark)
+  claim result == is_filed(old bundles, from, to, mark)
   claim every g: Size, h: Size, each: Mark {
-    holds(bundles, g, h, each)
-      == (holds(old bundles, g, h, each) and not (g == from and h == to and each == mark))
+    is_filed(bundles, g, h, each)
+      == (is_filed(old bundles, g, h, each) and not (g == from and h == to and each == mark))
   }
 
   edit row = bundles.get(from) else return false
@@ -66,9 +51,9 @@ fn unfile(edit bundles: Bundles, from: Size, to: Size, mark: Mark) -> Bool {
 // Moves the marks from one pair of groups to another.
 fn refile(edit bundles: Bundles, source: (Size, Size), target: (Size, Size)) {
   claim every g: Size, h: Size, mark: Mark {
-    holds(bundles, g, h, mark)
-      == ((holds(old bundles, g, h, mark) and (g, h) != source)
-        or (holds(old bundles, source.0, source.1, mark) and (g, h) == target))
+    is_filed(bundles, g, h, mark)
+      == ((is_filed(old bundles, g, h, mark) and (g, h) != source)
+        or (is_filed(old bundles, source.0, source.1, mark) and (g, h) == target))
   }
 
   edit row = bundles.get(source.0) else return
@@ -84,7 +69,7 @@ pub type Marks { bundles: Bundles = Map() }
 pub spec fn Marks.has(self, from: Size, to: Size, mark: Mark) -> Bool {
   opaque
 
-  holds(@bundles, from, to, mark)
+  is_filed(@bundles, from, to, mark)
 }
 
 pub fn Marks.new() -> Marks { Marks {} }
@@ -102,19 +87,19 @@ pub fn Marks.lowest(self, from: Size, to: Size) -> Mark? {
 // Returns each mark's two identifiers, in one order or the other.
 pub fn Marks.pairs(self) -> List<Pair> {
   claim every mark: Mark {
-    if lists(result, mark) {
+    if mark.is_among(result) {
       any from: Size, to: Size { @has(from, to, mark) }
     }
   }
 
   claim every from: Size, to: Size, mark: Mark {
-    if from < to and @has(from, to, mark) { lists(result, mark) }
+    if from < to and @has(from, to, mark) { mark.is_among(result) }
   }
 
   var pairs = List<Pair>()
   for from, row in @bundles {
     invariant every g: Size, h: Size, mark: Mark {
-      if g < h and @has(g, h, mark) and not _rest.has(g) { lists(pairs, mark) }
+      if g < h and @has(g, h, mark) and not _rest.has(g) { mark.is_among(pairs) }
     }
 
     list_row(row, from, edit pairs)
@@ -128,8 +113,8 @@ fn list_row(row: Map<Size, Bundle>, group: Size, edit pairs: List<Pair>) {
   from row
 
   claim every mark: Mark {
-    lists(pairs, mark)
-      == (lists(old pairs, mark) or any to, bundle in row { group < to and bundle.has(mark) })
+    mark.is_among(pairs)
+      == (mark.is_among(old pairs) or any to, bundle in row { group < to and bundle.has(mark) })
   }
 
   for to, bundle in row {
@@ -137,12 +122,21 @@ fn list_row(row: Map<Size, Bundle>, group: Size, edit pairs: List<Pair>) {
   }
 }
 
+// A mark where it's filed: the group that sees it, the other group, and the mark.
+pub type Filing = (Size, Size, Mark)
+
+// Whether these two file the same mark, as either of its groups sees it.
+pub spec fn is_same_mark(a: Filing, b: Filing) -> Bool {
+  (from, to, mark) = b
+  a == (from, to, mark) or a == (to, from, mark.reversed())
+}
+
 // Returns whether the mark is new.
 pub fn Marks.add(edit self, from: Size, to: Size, mark: Mark) -> Bool {
   require from != to
   claim result == not (old self).has(from, to, mark)
   claim every g: Size, h: Size, each: Mark {
-    @has(g, h, each) == ((old self).has(g, h, each) or is_same(g, h, each, from, to, mark))
+    @has(g, h, each) == ((old self).has(g, h, each) or is_same_mark((g, h, each), (from, to, mark)))
   }
 
   is_new = file(edit @bundles, from, to, mark)
@@ -154,17 +148,13 @@ pub fn Marks.add(edit self, from: Size, to: Size, mark: Mark) -> Bool {
 pub fn Marks.remove(edit self, from: Size, to: Size, mark: Mark) -> Bool {
   claim result == (old self).has(from, to, mark)
   claim every g: Size, h: Size, each: Mark {
-    @has(g, h, each) == ((old self).has(g, h, each) and not is_same(g, h, each, from, to, mark))
+    @has(g, h, each)
+      == ((old self).has(g, h, each) and not is_same_mark((g, h, each), (from, to, mark)))
   }
 
   was_there = unfile(edit @bundles, from, to, mark)
   _ = unfile(edit @bundles, to, from, mark.reversed())
   was_there
-}
-
-// Whether the first three name the same mark as the last three, as either group sees it.
-pub spec fn is_same(g: Size, h: Size, each: Mark, from: Size, to: Size, mark: Mark) -> Bool {
-  (g == from and h == to and each == mark) or (g == to and h == from and each == mark.reversed())
 }
 
 // Files the marks of the group `emptied` under `kept`, which it has been joined to.
@@ -182,7 +172,7 @@ pub fn Marks.join(edit self, kept: Size, emptied: Size) {
   others = (@bundles.get(emptied) else return).keys()
   for at, other in others {
     invariant every g: Size, h: Size, mark: Mark {
-      holds(@bundles, g, h, mark)
+      is_filed(@bundles, g, h, mark)
         == if others[..at].has(h) and (g == emptied or g == kept) {
           g == kept and ((old self).has(kept, h, mark) or (old self).has(emptied, h, mark))
         } else if others[..at].has(g) and (h == emptied or h == kept) {

@@ -1,3 +1,5 @@
+import ./profile { Id }
+
 const count = 6
 
 type Number = Int where 0 <= it < count
