@@ -5,6 +5,7 @@
 must not panic
 
 import ./mark { Mark, Pair }
+import ./profile { sort_key }
 
 // A run is split when it reaches this size, which is just before its list would double its room.
 const max_run_size = 256
@@ -32,8 +33,7 @@ pub fn Bundle.is_empty(self) -> Bool { @runs.is_empty() }
 fn precedes(a: Mark, b: Mark) -> Bool {
   claim result == a.is_before(b)
 
-  (a.near.size, a.near[..], a.far.size, a.far[..])
-    < (b.near.size, b.near[..], b.far.size, b.far[..])
+  (sort_key(a.near), sort_key(a.far)) < (sort_key(b.near), sort_key(b.far))
 }
 
 // Returns the number of the run where the mark is or would go, and its place in that run.

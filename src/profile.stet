@@ -42,30 +42,37 @@ pub fn is_invisible(name: Str) -> Bool {
   })
 }
 
+// ## The order of identifiers
+
+// A shorter identifier is lower, so that 9 comes before 10. Those of one length go by ASCII order.
+pub fn sort_key(id: Id) -> (Size, Str) { (id.size, id[..]) }
+
+pub fn is_below(a: Id, b: Id) -> Bool {
+  claim result == spec_is_below(a, b)
+
+  sort_key(a) < sort_key(b)
+}
+
+// The same order, for claims. It doesn't call `sort_key`, so that one slip can't change both.
+pub spec fn spec_is_below(a: Id, b: Id) -> Bool { a.size < b.size or (a.size == b.size and a < b) }
+
+// ## The survivor
+
 // Whether `a` survives a merge with `b`. The earliest record wins, and then the lowest identifier.
 pub fn outranks(a: Profile, b: Profile) -> Bool {
   if a.recorded != b.recorded { return a.recorded < b.recorded }
   is_below(a.id, b.id)
 }
 
-// A shorter identifier is lower, so that 9 comes before 10.
-pub fn is_below(a: Id, b: Id) -> Bool {
-  claim result == is_lower(a, b)
-
-  if a.size != b.size { a.size < b.size } else { a < b }
-}
-
 pub fn choose_survivor(a: Profile, b: Profile) -> Profile {
   claim result == a or result == b
   claim result.recorded <= a.recorded and result.recorded <= b.recorded
   claim if a.recorded == b.recorded {
-    not is_lower(a.id, result.id) and not is_lower(b.id, result.id)
+    not spec_is_below(a.id, result.id) and not spec_is_below(b.id, result.id)
   }
 
   if outranks(b, a) { b } else { a }
 }
-
-pub spec fn is_lower(a: Id, b: Id) -> Bool { a.size < b.size or (a.size == b.size and a < b) }
 
 // The directory never holds two different profiles with one identifier.
 pub proof fn argument_order_is_ignored(a: Profile, b: Profile) {

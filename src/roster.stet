@@ -4,7 +4,7 @@
 // group in order would slow merges down. But a group's list of members only grows at its end, so
 // each full run of `run_size` members is sorted once. Most groups never have one.
 import sorted
-import ./profile { Id, is_below, Profile }
+import ./profile { Id, is_below, Profile, sort_key }
 
 const page_size = 15
 
@@ -27,7 +27,7 @@ pub fn Rosters.join(edit self, kept: Size, emptied: Size, members: [Size], profi
   edit runs = @runs.get_or_insert(kept, [])
   for number in runs.size..members.size / @run_size {
     run = members[number * @run_size..(number + 1) * @run_size]
-    runs.push(run.sorted_by(member => (profiles[member].id.size, profiles[member].id[..])))
+    runs.push(run.sorted_by(member => sort_key(profiles[member].id)))
   }
 }
 
