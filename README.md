@@ -24,7 +24,7 @@ The server logs the merge to standard error:
 
 It logs a new mark as `kept apart` and a withdrawn one as `released`, each with its two identifiers. A correction is logged as `corrected`, with the identifier and the old and new dates, but no name. If it gives the group another survivor, the line also has `survivor` and `former_survivor`. The server also warns when a request gets `ERR unavailable`, and gives the cause. Each connection logs a cause at once, and then at most once in any ten seconds.
 
-SIGTERM or Ctrl-C stops it. After a crash, start the same build again and stop it cleanly before you upgrade. Once a name with a direction mark is saved, a build that refuses those marks can't load the data. Nor can a build without `APART`, while the data holds a pair that's kept apart.
+SIGTERM or Ctrl-C stops it. After a crash, start the same build again and stop it cleanly before you upgrade. Once a name with a direction hint is saved, a build that refuses those hints can't load the data. Nor can a build without `APART`, while the data holds a pair that's kept apart.
 
 A million profiles take about 310 MB of memory, 7 s to import and just over a second to load. A million pairs that are kept apart add about 400 MB, 4 to 7 s and another second. Merging them all then takes up to about 20 s and, while it runs, 400 MB more. The longest identifiers raise the peak to 1.5 GB. A million corrections take about 7 s, or a minute if all the profiles are in one group.
 
@@ -45,9 +45,9 @@ Each request is a line of up to 1,024 bytes, and gets one line in reply, in orde
 | `MEMBERS id` or `MEMBERS id after` | `OK size id id …`: the whole group's size, and its 15 lowest identifiers, lowest first. With `after`, which needn't have been added, only those above it are listed. |
 | `RECORD id` | `OK id yyyy-mm-dd name`, the profile as it was added or last corrected, even if it has been absorbed. |
 
-An identifier is 1 to 64 printable ASCII characters with no spaces, and case matters. A name is the rest of the line, 1 to 512 bytes of UTF-8 with no control characters. Nor can it hold a line or paragraph separator, an embedding, override or isolate of text direction (U+202A to U+202E, and U+2066 to U+2069), or the private code points U+10FE80 to U+10FEFF. It may hold the direction marks U+200E, U+200F and U+061C anywhere. They're part of the name, so they count toward its size, and the same name without them is another name.
+An identifier is 1 to 64 printable ASCII characters with no spaces, and case matters. A name is the rest of the line, 1 to 512 bytes of UTF-8 with no control characters. Nor can it hold a line or paragraph separator, an embedding, override or isolate of text direction (U+202A to U+202E, and U+2066 to U+2069), or the private code points U+10FE80 to U+10FEFF. It may hold the direction hints U+200E, U+200F and U+061C anywhere. They're part of the name, so they count toward its size, and the same name without them is another name.
 
-`ADD` and `CORRECT` refuse a name of nothing but these: Unicode's spaces (White_Space), the three direction marks, U+00AD, U+200B to U+200D, U+2060 and U+FEFF. Other invisible characters, such as U+3164, aren't caught. An invisible name that's already saved still loads, comes back unchanged and can be corrected.
+`ADD` and `CORRECT` refuse a name of nothing but these: Unicode's spaces (White_Space), the three direction hints, U+00AD, U+200B to U+200D, U+2060 and U+FEFF. Other invisible characters, such as U+3164, aren't caught. An invisible name that's already saved still loads, comes back unchanged and can be corrected.
 
 | Error | Meaning |
 |-|-|
@@ -128,7 +128,7 @@ Turning the rows into bytes, and getting those to the disk and back, is only tes
 That every other error is sent under its right name, including `ERR unconfirmed`, is only tested. So is cutting the input into lines and words.
 
 ## What's only tested
-- Which characters are allowed: each byte in an identifier, each Unicode character in a name (alone, between letters and between direction marks), mixtures of invisible ones, and several kinds of invalid UTF-8.
+- Which characters are allowed: each byte in an identifier, each Unicode character in a name (alone, between letters and between direction hints), mixtures of invisible ones, and several kinds of invalid UTF-8.
 - That a name comes back as it was sent after a power failure or a clean restart, and that an earlier build's data with invisible names loads.
 - That replies come in order, and that they and the log agree with a plain model across restarts. The log of four concurrent clients is enough to rebuild their groups, and a reader who follows merges and corrections there has the survivors that lookups give.
 - That concurrent clients get answers that some sequential order explains, compared with the same model.

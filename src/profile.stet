@@ -1,48 +1,56 @@
-// One imported record of a graduate.
+// One imported record of a graduate, and which of two such records survives a merge.
 import time
-
-const max_id_size = 64
-const max_name_size = 512
-
-pub type Id = Text where is_id(it)
-pub type Name = Text where is_name(it)
 
 // `recorded` is the date on the source record, and not that of the import.
 pub data Profile { id: Id, recorded: time.Date, name: Name }
 
-fn is_id(text: Str) -> Bool {
-  1 <= text.size <= max_id_size and text.bytes.all(byte => byte is '!'..='~')
-}
+// ## Names
+
+const max_name_size = 512
+
+// What saved data may hold. Narrowing this could keep an earlier build's data from loading.
+pub type Name = Text where is_name(it)
+
+// What a request may give: any Name but an invisible one.
+pub type NewName = Name where not is_invisible(it)
 
 fn is_name(text: Str) -> Bool {
   1 <= text.size <= max_name_size
     and not text.chars.any(char => is_barred(char))
-    and not is_only_marks(text)
+    and not is_only_hints(text)
 }
 
 // A name is sent back inside a line, so it can't hold a line ending or another control character.
-fn is_barred(char: Char) -> Bool { char.is_unsafe_to_print() and not is_direction_mark(char) }
+fn is_barred(char: Char) -> Bool { char.is_unsafe_to_print() and not is_direction_hint(char) }
 
-// Each of these acts as an invisible letter. Unlike an override, it can't reverse a word's letters.
-fn is_direction_mark(char: Char) -> Bool { char is '\u{200e}' | '\u{200f}' | '\u{61c}' }
+// Unicode's three directional marks, which have nothing to do with the marks that keep people
+// apart. Each acts as an invisible letter. Unlike an override, it can't reverse a word's letters.
+fn is_direction_hint(char: Char) -> Bool { char is '\u{200e}' | '\u{200f}' | '\u{61c}' }
 
-// Whether the text has marks, and nothing else but spaces. One with no mark doesn't count, since
-// saved data may hold a name that's just a no-break space.
-fn is_only_marks(text: Str) -> Bool {
-  text.chars.all(char => is_direction_mark(char) or char.is_space())
-    and text.chars.any(char => is_direction_mark(char))
-}
-
-// A request can't give such a name. `Name` still allows one, since saved data may hold it.
-pub fn is_invisible(name: Str) -> Bool {
-  name.chars.all(char => {
+pub fn is_invisible(text: Str) -> Bool {
+  text.chars.all(char => {
     char.is_space()
-      or is_direction_mark(char)
+      or is_direction_hint(char)
       or char is '\u{ad}' | '\u{200b}'..='\u{200d}' | '\u{2060}' | '\u{feff}'
   })
 }
 
-// ## The order of identifiers
+// The invisible names that no build has ever saved: those with a direction hint, and nothing else
+// but spaces. Earlier builds accepted the others, such as a lone no-break space.
+fn is_only_hints(text: Str) -> Bool {
+  text.chars.all(char => is_direction_hint(char) or char.is_space())
+    and text.chars.any(char => is_direction_hint(char))
+}
+
+// ## Identifiers
+
+const max_id_size = 64
+
+pub type Id = Text where is_id(it)
+
+fn is_id(text: Str) -> Bool {
+  1 <= text.size <= max_id_size and text.bytes.all(byte => byte is '!'..='~')
+}
 
 // A shorter identifier is lower, so that 9 comes before 10. Those of one length go by ASCII order.
 pub fn sort_key(id: Id) -> (Size, Str) { (id.size, id[..]) }

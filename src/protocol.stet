@@ -3,7 +3,7 @@ import time
 import server/state_machine
 import ./directory { Members, Refusal }
 import ./engine { Answer, Command, Finding, Query }
-import ./profile { Id, is_invisible, Name, Profile }
+import ./profile { Id, is_invisible, Name, NewName, Profile }
 
 pub type Request = state_machine.Call<Command, Query>
 pub type Reply = state_machine.Reply<Answer, Refusal, Finding>
@@ -122,10 +122,9 @@ fn parse_id(word: [u8]) -> Id {
   Id.of(text) else fail BadLine.bad_id
 }
 
-fn parse_name(words: [u8]) -> Name {
+fn parse_name(words: [u8]) -> NewName {
   text = words.utf8() else fail BadLine.bad_name
-  if is_invisible(text) { fail BadLine.bad_name }
-  Name.of(text) else fail BadLine.bad_name
+  NewName.of(text) else fail BadLine.bad_name
 }
 
 pub fn format_reply(reply: Reply) -> Text {

@@ -83,7 +83,7 @@ test "a separator ends an identifier, and is trimmed from a name" {
   }
 }
 
-type Kind = barred | mark | space | invisible | other
+type Kind = barred | hint | space | invisible | other
 
 // What README.md says about each code point in a name.
 table kind_of(point: Int) -> Kind {
@@ -91,7 +91,7 @@ table kind_of(point: Int) -> Kind {
   0x2028 or 0x2029                            => :barred
   0x202a..=0x202e or 0x2066..=0x2069          => :barred
   0x10fe80..=0x10feff                         => :barred
-  0x61c or 0x200e or 0x200f                   => :mark
+  0x61c or 0x200e or 0x200f                   => :hint
   0x20 or 0xa0 or 0x1680 or 0x2000..=0x200a or 0x202f or 0x205f or 0x3000 => :space
   0xad or 0x200b..=0x200d or 0x2060 or 0xfeff => :invisible
   else                                        => :other
@@ -112,14 +112,14 @@ test "a name keeps every character of Unicode but the barred ones" {
   }
 }
 
-test "a name with marks needs a character that isn't a mark, a space or invisible" {
+test "a name with direction hints needs a character that isn't a hint, a space or invisible" {
   for point in 0..=0x10ffff {
     char = Char.of(u32(point)) else continue
     check_name("\u{200e}{char}\u{61c}\u{200f}", kind_of(point) is :other)
   }
 }
 
-test "any one character is a name, unless it's barred, a mark, a space or invisible" {
+test "any one character is a name, unless it's barred, a hint, a space or invisible" {
   for point in 0x21..=0x10ffff {
     char = Char.of(u32(point)) else continue
     check_name("{char}", kind_of(point) is :other)
@@ -127,7 +127,7 @@ test "any one character is a name, unless it's barred, a mark, a space or invisi
 }
 
 // Earlier builds accepted these, and their data has to go on loading.
-test "a saved name may be invisible, unless it has marks and nothing else but spaces" {
+test "a saved name may be invisible, unless it has direction hints and nothing else but spaces" {
   for point in 0x21..=0x10ffff {
     char = Char.of(u32(point)) else continue
     expect (Name.of("{char}") is not none) == (kind_of(point) is :space | :invisible | :other)
@@ -138,7 +138,7 @@ test "a saved name may be invisible, unless it has marks and nothing else but sp
 
 const blanks: List<Char> = List
   .filled_by(0x10000, point => point)
-  .filter(point => kind_of(point) is :mark | :space | :invisible)
+  .filter(point => kind_of(point) is :hint | :space | :invisible)
   .filter_map(point => Char.of(u32(point)))
 
 test "no mixture of blank characters is a name, but one letter anywhere makes it one" (

@@ -6,7 +6,7 @@ import ../main { check_replies, restart, Restart, send, send_all, with_server }
 
 with scenarios
 
-test "a name keeps its marks of text direction, but needs more than those" {
+test "a name keeps its direction hints, but needs more than those" {
   sarah = "H-1 2001-06-01 שרה כהן"
   sara = "L-1 1999-05-20 \u{200e}Sara Cohen"
   layla = "A-1 2004-07-01 ليلى\u{61c} حداد"
@@ -92,10 +92,10 @@ test "an invisible name that's already saved loads, comes back unchanged and can
 
 // What may come before, between and after the letters of an exported name.
 table Extra          | chars: Str {
-  left_to_right_mark | "\u{200e}"
-  right_to_left_mark | "\u{200f}"
-  arabic_letter_mark | "\u{61c}"
-  mark_and_spaces    | "\u{200f}  \u{200f}"
+  left_to_right_hint | "\u{200e}"
+  right_to_left_hint | "\u{200f}"
+  arabic_letter_hint | "\u{61c}"
+  hint_and_spaces    | "\u{200f}  \u{200f}"
   no_break_space     | "\u{a0}"
   non_joiner         | "\u{200c}"
   combining_accent   | "\u{301}"
