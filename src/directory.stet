@@ -355,26 +355,14 @@ fn Directory.absorb(edit self, winner: Size, loser: Size) {
 
   claim @has_marks_of(old self)
 
-  roots = (@groups.find(winner), @groups.find(loser))
-  sizes = (@groups.members(winner).size, @groups.members(loser).size)
-  root = @groups.union(winner, loser)
-  @survivors[root] = winner
-  (emptied, kept_size) = if root == roots.0 { (roots.1, sizes.0) } else { (roots.0, sizes.1) }
-  @marks.join(root, emptied)
-  @rosters.join(root, emptied, @groups.members(root), @profiles)
-  moved = @groups.members(root)[kept_size..]
-  @leaders.join(root, emptied, moved, @profiles)
+  // The larger group keeps its root, whichever has the survivor. All that's filed by root follows.
+  union = @groups.union(winner, loser) else panic("two survivors are in different groups")
+  @survivors[union.kept] = winner
+  @marks.join(union.kept, union.emptied)
+  @rosters.join(union, @groups.members(union.kept), @profiles)
+  @leaders.join(union, @profiles)
 
-  proof fit_after_join(
-    old @leaders,
-    @leaders,
-    old @groups,
-    @groups,
-    root,
-    emptied,
-    moved,
-    @profiles,
-  )
+  proof fit_after_join(old @leaders, @leaders, old @groups, @groups, union, @profiles)
 }
 
 // Returns up to `max_listed` identifiers of a survivor's group, beginning with its own.

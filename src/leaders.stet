@@ -8,7 +8,7 @@ must not panic
 part proofs/boards
 
 import ./profile { outranks, Profile }
-import ./union_find { UnionFind }
+import ./union_find { Union, UnionFind }
 
 const block_size = 1_024
 
@@ -56,14 +56,14 @@ pub fn Leaders.elect(edit self, changed: Size, groups: UnionFind, profiles: [Pro
   best_of(members, profiles)
 }
 
-// Call this after a union, with the members that it moved from `emptied` to `kept`.
-pub fn Leaders.join(edit self, kept: Size, emptied: Size, moved: [Size], profiles: [Profile]) {
-  proved require kept != emptied, every member in moved { member < profiles.size }
+// Call this after a union.
+pub fn Leaders.join(edit self, union: Union, profiles: [Profile]) {
+  proved require union.kept != union.emptied, every member in union.moved { member < profiles.size }
   proved require every _, board in @boards, _, leader in board { leader < profiles.size }
-  claim @are_joined(old self, kept, emptied, moved, profiles)
+  claim @are_joined(old self, union, profiles)
 
-  @boards.swap_remove(emptied)
-  if edit @boards.get(kept) is some(board) { enter(edit board, moved, profiles) }
+  @boards.swap_remove(union.emptied)
+  if edit @boards.get(union.kept) is some(board) { enter(edit board, union.moved, profiles) }
 }
 
 fn enter(edit board: Board, members: [Size], profiles: [Profile]) {

@@ -7,17 +7,6 @@ fn profile_of(number: Int, day: Int) -> Profile {
   Profile { id: "{number}", recorded: time.Date.from_day_number(day), name: "Ann" }
 }
 
-fn merge(edit leaders: Leaders, edit groups: UnionFind, a: Size, b: Size, profiles: [Profile]) {
-  (first, second) = (groups.find(a), groups.find(b))
-  if first == second { return }
-  (first_members, second_members) = (copy groups.members(a), copy groups.members(b))
-  if groups.union(a, b) == first {
-    leaders.join(first, second, second_members, profiles)
-  } else {
-    leaders.join(second, first, first_members, profiles)
-  }
-}
-
 // There are three groups of about a block's size, and many lone profiles. Few are early, so that
 // the survivor changes often.
 test "an election agrees with a search of the whole group, among merges" (seed: u64) {
@@ -32,8 +21,8 @@ test "an election agrees with a search of the whole group, among merges" (seed: 
 
   var survivor = 0
   for _ in 0..60 {
-    if rng.below(6) == 0 {
-      merge(edit leaders, edit groups, rng.below(count), rng.below(count), profiles)
+    if rng.below(6) == 0 and groups.union(rng.below(count), rng.below(count)) is some(union) {
+      leaders.join(union, profiles)
     }
 
     changed = if rng.below(2) == 0 { survivor } else { rng.below(count) }

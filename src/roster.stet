@@ -5,6 +5,7 @@
 // each full run of `run_size` members is sorted once. Most groups never have one.
 import sorted
 import ./profile { Id, is_below, Profile, sort_key }
+import ./union_find { Union }
 
 const page_size = 15
 
@@ -18,13 +19,13 @@ pub type Rosters {
 pub fn Rosters.new() -> Rosters { Rosters {} }
 
 // Call this after a union, with the members of the group that was kept.
-pub fn Rosters.join(edit self, kept: Size, emptied: Size, members: [Size], profiles: [Profile]) {
+pub fn Rosters.join(edit self, union: Union, members: [Size], profiles: [Profile]) {
   proved require every member in members { member < profiles.size }
 
-  @runs.swap_remove(emptied)
+  @runs.swap_remove(union.emptied)
   if members.size < @run_size { return }
 
-  edit runs = @runs.get_or_insert(kept, [])
+  edit runs = @runs.get_or_insert(union.kept, [])
   for number in runs.size..members.size / @run_size {
     run = members[number * @run_size..(number + 1) * @run_size]
     runs.push(run.sorted_by(member => sort_key(profiles[member].id)))

@@ -18,13 +18,10 @@ test "a page agrees with a sort of the whole group, after any merges" (seed: u64
 
   var rosters = Rosters { run_size: 1 + rng.below(20) }
   for _ in 0..2 * count {
-    (a, b) = (groups.find(rng.below(count)), groups.find(rng.below(count)))
-    root = groups.union(a, b)
-    members = groups.members(root)
-    if a != b {
-      rosters.join(root, if root == a { b } else { a }, members, profiles)
-    }
+    (a, b) = (rng.below(count), rng.below(count))
+    if groups.union(a, b) is some(union) { rosters.join(union, groups.members(a), profiles) }
 
+    (root, members) = (groups.find(a), groups.members(a))
     all = members.map(member => numbers[member]).sorted()
     after = rng.below(2 * count)
     expect rosters.page(root, members, profiles, none) == all.first_items(15).map(n => "{n}")

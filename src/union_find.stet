@@ -51,21 +51,36 @@ pub fn UnionFind.add(edit self) {
   @sets.push([n])
 }
 
-// Joins the sets of a and b, and returns the root of the result.
-pub fn UnionFind.union(edit self, a: Size, b: Size) -> Size {
+// What a union did: it moved the members of the root `emptied` to the root `kept`.
+pub data Union { kept: Size, emptied: Size, moved: List<Size> }
+
+// Joins the sets of a and b. Returns none if they're one set already.
+pub fn UnionFind.union(edit self, a: Size, b: Size) -> Union? {
   require a < @size(), b < @size()
   claim @size() == old @size()
-  claim result == old @find(a) or result == old @find(b)
-  claim every n in 0..@size() {
-    was = (old self).find(n)
-    @find(n) == if was == old @find(a) or was == old @find(b) { result } else { was }
+  claim if result is some(union) {
+    roots = (old @find(a), old @find(b))
+    union.kept != union.emptied
+      and (roots == (union.kept, union.emptied) or roots == (union.emptied, union.kept))
+      and union.moved == (old self).members(union.emptied)
+  } else {
+    old @find(a) == old @find(b) and identical(self, old self)
   }
 
-  // The root's list only grows at its end, which rosters and leaders rely on.
-  claim @members(result)[..(old self).members(result).size] == (old self).members(result)
+  claim if result is some(union) {
+    every n in 0..@size() {
+      was = (old self).find(n)
+      @find(n) == if was == union.emptied { union.kept } else { was }
+    }
+  }
+
+  // The kept root's list only grows at its end, which rosters rely on.
+  claim if result is some(union) {
+    @members(union.kept) == (old self).members(union.kept) + union.moved
+  }
 
   var kept = @roots[a], emptied = @roots[b]
-  if kept == emptied { return kept }
+  if kept == emptied { return none }
   if @sets[kept].size < @sets[emptied].size { swap(edit kept, edit emptied) }
 
   moved = replace(edit @sets[emptied], [])
@@ -78,5 +93,5 @@ pub fn UnionFind.union(edit self, a: Size, b: Size) -> Size {
   }
 
   @sets[kept].extend(moved)
-  kept
+  Union { kept, emptied, moved }
 }

@@ -11,8 +11,13 @@ fn singletons(size: Size) -> UnionFind {
 test "the sets agree with a plain list of labels" (pairs: List<(Number, Number)>) {
   var sets = singletons(count), labels = List.filled_by(count, n => n)
   for (a, b) in pairs {
-    root = sets.union(a, b)
-    expect root == sets.find(a)
+    before = copy sets
+    union = sets.union(a, b)
+    expect (union is none) == (labels[a] == labels[b])
+    if union is some(done) {
+      expect done.kept == sets.find(a) and done.moved == before.members(done.emptied)
+    }
+
     labels = labels.map(label => if label == labels[a] { labels[b] } else { label })
 
     for n in 0..count {
@@ -25,7 +30,8 @@ test "the sets agree with a plain list of labels" (pairs: List<(Number, Number)>
 
 test "the larger set keeps its root, whichever is named first" {
   var sets = singletons(4)
-  root = sets.union(1, 2)
-  expect sets.union(0, 1) == root
-  expect sets.union(1, 3) == root
+  _ = sets.union(1, 2)
+  root = sets.find(1)
+  expect sets.union(0, 1) == Union { kept: root, emptied: 0, moved: [0] }
+  expect sets.union(1, 3) == Union { kept: root, emptied: 3, moved: [3] }
 }

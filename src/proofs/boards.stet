@@ -28,22 +28,16 @@ spec fn has_entered(board: Board, was: Board, members: [Size], profiles: [Profil
     }
 }
 
-// Whether `emptied` has lost its board, and `moved` have entered that of `kept`, if it has one.
-pub spec fn Leaders.are_joined(
-  self,
-  before: Leaders,
-  kept: Size,
-  emptied: Size,
-  moved: [Size],
-  profiles: [Profile],
-) -> Bool {
+// Whether the emptied root has lost its board, and its members have entered the kept root's board,
+// if there's one.
+pub spec fn Leaders.are_joined(self, before: Leaders, union: Union, profiles: [Profile]) -> Bool {
   opaque
 
   every root, board in @boards {
-    root != emptied
+    root != union.emptied
       and before.boards.get(root) is some(was)
-      and if root == kept {
-        has_entered(board, was, moved, profiles)
+      and if root == union.kept {
+        has_entered(board, was, union.moved, profiles)
       } else {
         identical(board, was)
       }
@@ -55,18 +49,15 @@ pub proof fn fit_after_join(
   after: Leaders,
   old_groups: UnionFind,
   groups: UnionFind,
-  kept: Size,
-  emptied: Size,
-  moved: [Size],
+  union: Union,
   profiles: [Profile],
 ) {
-  require before.fit(old_groups, profiles, none),
-    after.are_joined(before, kept, emptied, moved, profiles)
+  require before.fit(old_groups, profiles, none), after.are_joined(before, union, profiles)
   require groups.size() == old_groups.size(),
-    every n in moved { n < groups.size() and groups.find(n) == kept }
+    every n in union.moved { n < groups.size() and groups.find(n) == union.kept }
   require every n in 0..groups.size() {
-    if old_groups.find(n) == emptied {
-      moved.has(n) and groups.find(n) == kept
+    if old_groups.find(n) == union.emptied {
+      union.moved.has(n) and groups.find(n) == union.kept
     } else {
       groups.find(n) == old_groups.find(n)
     }
