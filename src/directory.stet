@@ -2,7 +2,8 @@
 // uses a port.
 must only panic explicitly
 
-part proofs/counting, proofs/snapshots
+part directory/replies, directory/rows
+part proofs/terms, proofs/rules, proofs/counting, proofs/snapshots
 
 import bytes { Bytes }
 import time
@@ -13,10 +14,6 @@ import ./marks { Marks }
 import ./profile { choose_survivor, Id, Profile }
 import ./roster { Rosters }
 import ./union_find { UnionFind }
-
-// This many of the longest identifiers fit in a log's field of 1,000 bytes. With no limit, a huge
-// group that's absorbed again and again would fill the log.
-const max_listed = 15
 
 // The other fields refer to a profile by its position in `profiles`.
 pub type Directory {
@@ -57,82 +54,18 @@ pub type Directory {
     }
   }
 
-pub spec fn Directory.are_merged(self, a: Id, b: Id) -> Bool {
-  @look_up(a) is not none and @look_up(a) == @look_up(b)
-}
-
-// Whether a mark stands on exactly this pair.
-pub spec fn Directory.is_marked(self, a: Id, b: Id) -> Bool {
-  @group_of(a) is some(from)
-    and @group_of(b) is some(to)
-    and @marks.has(from, to, Mark { near: a, far: b })
-}
-
-// Whether this mark stands, with its near end in a's group and its far end in b's.
-pub spec fn Directory.stands_between(self, mark: Mark, a: Id, b: Id) -> Bool {
-  @is_marked(mark.near, mark.far) and @are_merged(mark.near, a) and @are_merged(mark.far, b)
-}
-
-pub spec fn Directory.is_lowest_between(self, mark: Mark, a: Id, b: Id) -> Bool {
-  @stands_between(mark, a, b)
-    and every other: Mark { not (@stands_between(other, a, b) and other.is_before(mark)) }
-}
-
-pub spec fn Directory.has_groups_of(self, other: Directory) -> Bool {
-  every a: Id, b: Id { @are_merged(a, b) == other.are_merged(a, b) }
-}
-
-pub spec fn Directory.has_marks_of(self, other: Directory) -> Bool {
-  every a: Id, b: Id { @is_marked(a, b) == other.is_marked(a, b) }
-}
-
-pub type Refusal = id_taken | unknown_id | same_person | kept_apart(Mark)
-
-// What a merge did. An identifier is absorbed if the merge gave it a new survivor.
-pub data Merge {
-  survivor: Id,
-  absorbed: List<Id>,  // At most `max_listed` of them, beginning with their former survivor.
-  absorbed_count: Size,
-}
-
-// What a correction did. It has a succession only if it gave its group another survivor.
-pub data Correction { old_date: time.Date, succession: Succession? }
-
-pub data Succession { survivor: Id, former_survivor: Id }
-
-// What a merge would do.
-pub data Preview { survivor: Id, absorbed_count: Size }
-
-// The size of a whole group, and one page of its identifiers.
-pub data Members { size: Size, page: List<Id> }
-
-// Whether this is a true account of the identifiers that got a new survivor between `before` and
-// `after`. The 15 is the one in NOTES.md, so that a slip in `max_listed` can't change both.
-pub spec fn Merge.accounts_for(self, before: Directory, after: Directory) -> Bool {
-  @absorbed_count == before.profiles.count(each => is_absorbed(each.id, before, after))
-    and @absorbed.size == min(@absorbed_count, 15)
-    and @absorbed.all_distinct(id => id)
-    and every id in @absorbed {
-      is_absorbed(id, before, after)
-        and before.look_up(id)?.id == @absorbed[0]
-        and after.look_up(id)?.id == @survivor
-    }
-}
-
-// Whether this names id's two survivors if they differ between `before` and `after`, and only then.
-pub spec fn Correction.names_survivors(self, id: Id, before: Directory, after: Directory) -> Bool {
-  (was, now) = (before.look_up(id)?.id, after.look_up(id)?.id)
-  match @succession {
-    some(change) => was != now and was == change.former_survivor and now == change.survivor
-    none => was == now
-  }
-}
-
-spec fn is_absorbed(id: Id, before: Directory, after: Directory) -> Bool {
-  after.look_up(id) != before.look_up(id)
-}
-
 pub fn Directory.new() -> Directory { Directory {} }
+
+// Returns the root of id's group.
+fn Directory.group_of(self, id: Id) -> Size? { @groups.find(try @positions.get(id)) }
+
+fn Directory.survivor_of(self, position: Size) -> Size {
+  require position < @profiles.size
+
+  @survivors[@groups.find(position)]
+}
+
+// ## Finding profiles
 
 // Returns the profile that was added under this identifier, as corrected, even if it's absorbed.
 pub fn Directory.record(self, id: Id) -> Profile? { @profiles[try @positions.get(id)] }
@@ -157,37 +90,7 @@ pub fn Directory.members(self, id: Id, after: Id?) -> Members {
   Members { size: members.size, page: @rosters.page(root, members, @profiles, after) }
 }
 
-pub proof fn survivor_finds_itself(directory: Directory, id: Id) {
-  claim if directory.look_up(id) is some(survivor) {
-    directory.look_up(survivor.id) == survivor and directory.record(survivor.id) == survivor
-  }
-}
-
-// This says who survives from the groups alone, so the order of the merges can't matter.
-pub proof fn earliest_record_survives(directory: Directory, id: Id) {
-  claim if directory.look_up(id) is some(survivor) and directory.record(id) is some(own) {
-    survivor.recorded <= own.recorded and choose_survivor(survivor, own) == survivor
-  }
-}
-
-// This holds of every directory, so no chain of merges can get around a mark.
-pub proof fn marked_pair_is_apart(directory: Directory, a: Id, b: Id) {
-  claim if directory.is_marked(a, b) {
-    directory.is_marked(b, a)
-      and directory.look_up(a) is some(x)
-      and directory.look_up(b) is some(y)
-      and x.id != y.id
-  }
-}
-
-// Returns the root of id's group.
-fn Directory.group_of(self, id: Id) -> Size? { @groups.find(try @positions.get(id)) }
-
-fn Directory.survivor_of(self, position: Size) -> Size {
-  require position < @profiles.size
-
-  @survivors[@groups.find(position)]
-}
+// ## Adding and correcting
 
 // Adding the very same profile again changes nothing, so that an import can be repeated.
 pub fn Directory.add(edit self, profile: Profile) {
@@ -252,6 +155,8 @@ pub fn Directory.correct(edit self, profile: Profile) -> Correction? {
   Correction { old_date, succession }
 }
 
+// ## Merging
+
 // Decides a merge, for both `preview` and `merge`. Returns the positions of the two groups'
 // survivors, beginning with the one that wins.
 fn Directory.plan_merge(self, a: Id, b: Id) -> (Size, Size) {
@@ -282,18 +187,6 @@ fn Directory.plan_merge(self, a: Id, b: Id) -> (Size, Size) {
   (first, second) = (@survivors[from], @survivors[to])
   survivor = choose_survivor(@profiles[first], @profiles[second]).id
   if survivor == @profiles[first].id { (first, second) } else { (second, first) }
-}
-
-// Whether both are survivors, the first wins against the second, and no mark is in the way.
-spec fn Directory.can_absorb(self, winner: Size, loser: Size) -> Bool {
-  winner < @profiles.size
-    and loser < @profiles.size
-    and @survivor_of(winner) == winner
-    and @survivor_of(loser) == loser
-    and choose_survivor(@profiles[winner], @profiles[loser]) == @profiles[winner]
-    and every mark: Mark {
-      not @marks.has(@groups.find(winner), @groups.find(loser), mark)
-    }
 }
 
 pub fn Directory.preview(self, a: Id, b: Id) -> Preview {
@@ -345,6 +238,7 @@ pub fn Directory.merge(edit self, a: Id, b: Id) -> Merge {
   Merge { survivor, absorbed, absorbed_count }
 }
 
+// Joins the groups of two survivors, so that the winner survives for both.
 fn Directory.absorb(edit self, winner: Size, loser: Size) {
   proved require winner != loser, @can_absorb(winner, loser)
   claim identical(@profiles, old @profiles) and identical(@positions, old @positions)
@@ -388,6 +282,8 @@ fn Directory.list_group(self, survivor: Size) -> List<Id> {
   ids
 }
 
+// ## Keeping people apart
+
 // Marks a and b as different people, and returns whether that mark is new.
 pub fn Directory.keep_apart(edit self, a: Id, b: Id) -> Bool {
   claim identical(self, Directory { ..old self, marks: @marks })
@@ -428,54 +324,4 @@ pub fn Directory.release(edit self, a: Id, b: Id) -> Bool {
   from = @group_of(a) else fail Refusal.unknown_id
   to = @group_of(b) else fail Refusal.unknown_id
   @marks.remove(from, to, Mark { near: a, far: b })
-}
-
-// Whether x and y are a and b, in either order.
-pub spec fn is_pair(x: Id, y: Id, a: Id, b: Id) -> Bool {
-  (x == a and y == b) or (x == b and y == a)
-}
-
-// ## Snapshots
-
-// A snapshot holds only the facts, so the layout in memory can change without a migration.
-pub type SnapshotRow = profile(Profile) | absorbed(id: Id, survivor: Id) | apart(Id, Id)
-
-pub SnapshotRow is Bytes
-
-fn Directory.marked_pairs(self) -> List<Pair> {
-  claim every pair in result { @is_marked(pair.0, pair.1) }
-  claim every a: Id, b: Id {
-    if @is_marked(a, b) { result.has((a, b)) or result.has((b, a)) }
-  }
-
-  pairs = @marks.pairs()
-  prove every pair in pairs { Mark { near: pair.0, far: pair.1 }.is_among(pairs) }
-  pairs
-}
-
-pub Directory is state_machine.InRows {
-  Row = SnapshotRow
-
-  fn each_row(self, save: fn(take SnapshotRow)) {
-    for profile in @profiles { save(:profile(profile)) }
-    for position, profile in @profiles {
-      survivor = @survivor_of(position)
-      if survivor != position { save(:absorbed(profile.id, @profiles[survivor].id)) }
-    }
-
-    // The marks come last, so that a load files each one once, under its final groups.
-    for (a, b) in @marked_pairs() { save(:apart(a, b)) }
-  }
-
-  fn restore(edit self, row: SnapshotRow) {
-    match row {
-      :profile(profile) => @add(profile) catch _ { panic("a snapshot has each identifier once") }
-      :absorbed(id, survivor) => {
-        _ = @merge(id, survivor) catch _ { panic("a snapshot merges known, unmarked groups") }
-      }
-      :apart(a, b) => {
-        _ = @keep_apart(a, b) catch _ { panic("a snapshot marks known, separate groups") }
-      }
-    }
-  }
 }
