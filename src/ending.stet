@@ -1,7 +1,8 @@
 // How a connection ends: the last reply that it gets, and whether it's warned of as cut off.
 //
-// A line that isn't a command ends it by `after_bad_command`. Every other ending is a read or a
-// write that fails, and goes through `after_failure`, and then through `before_close`.
+// talk.stet calls `after_bad_command` for a line that isn't a command, and `after_failure` when a
+// read or a write fails, which is also how an ordinary close shows. After any failure, the listener
+// then calls `before_close`.
 import logging
 import net
 import tasks
@@ -57,7 +58,7 @@ pub fn after_failure(
   if is_cut_off { warn_cut_off(handled) }
 }
 
-// The listener calls this last. It also does so for a client that it has no room for.
+// The listener also calls this for a client that it has no room for, which talk.stet never sees.
 pub fn before_close(socket: net.Conn, reason: listener.EndReason) {
   match reason {
     :full => send_goodbye(socket, :unavailable)

@@ -11,9 +11,8 @@ import ./request_log { log_outcome, Warnings }
 const max_line_size = 1_024
 const max_batch_size = 256  // Other clients wait while the engine runs a batch.
 
-// A query's reply can be large, and is held until the client reads it. Memory may fill up
-// meanwhile, and a connection that holds much is then killed. So this applies however much is free
-// now.
+// A query's reply can be large, and is held until the client reads it. If memory fills up by then,
+// a connection that holds much is killed. So this applies however much is free now.
 const max_batch_queries = 32
 
 // When memory is nearly full, even a whole batch of changes is too much to hold.
