@@ -106,7 +106,7 @@ The first 290 lines were handled: run, refused or found malformed. No later one 
 The warning is logged for every `ERR unfinished`. It's also logged if a change was handled on the connection, and it's then reset, its replies can't be delivered, or it's closed for `ERR bad_command` or `ERR too_long`. That's so even if nothing was lost. An ordinary close or a server's stop isn't warned of.
 
 ## Running it in an office
-There's no sign-in, so listen only where every caller is trusted. Anyone who can connect can read names, add, correct and merge profiles, and make or release any mark. On the server's machine, only the data folder's owner has access to it.
+There's no sign-in, so listen only where every caller is trusted. Anyone who can connect can read names, add, correct and merge profiles, and make or release any mark. The folder and the files that the server makes are closed to its machine's other users.
 
 Once there's data, set `DATA_THERE=1`. The server then exits with 2 if its data is missing, where otherwise a mistyped folder starts an empty server with only a warning. If its port is in use, it exits with 1.
 
@@ -125,9 +125,9 @@ The server logs to standard error, and never logs a name.
 
 No other request is logged, such as a merge that gets `ERR kept_apart`, or a mark, release or correction that changes nothing.
 
-The saved data is the record of what happened, and the log can lose lines, even those of confirmed merges. So send it to a file, and keep room on that file's device. A request never waits for its line, which is lost in these cases:
+The saved data is the record of what happened, and the log can lose lines, even those of confirmed merges. So send it to a file, and keep room on that file's device. A merge never waits for its line. Lines are lost in these cases:
 - A change is logged once it's saved, so a crash can lose the lines of changes that hadn't been answered yet.
-- The log can't be written, as when its device is full. Once it can be, one line says how many were lost.
+- The log can't be written, as when its device is full. Requests are answered as usual, and once it can be written again, one line says how many were lost.
 - The log is a pipe or a socket whose reader falls behind. Up to 1 MB of lines wait, and a crash loses them. Past that, lines are dropped, and one line says how many.
 
 ### Upgrades
@@ -147,7 +147,7 @@ Memory is nearly full at 70% of its limit, which is `STET_MEMORY`, or else all t
 ### Failures
 - After a crash or a power failure, start the server again. Every change that it confirmed is still there.
 - When the disk or memory is nearly full, every change gets `ERR unavailable`, even a release, or a correction that would change nothing. Queries go on.
-- While the disk can't confirm a change, as when its syncs fail, that change gets `ERR unconfirmed`, and every query gets `ERR unavailable`.
+- While the disk can't confirm a change, as when its syncs fail, that change gets `ERR unconfirmed`. Later changes get `ERR unavailable`, and so does every query.
 - When there's no room for another connection, it gets `ERR unavailable` and is closed. But if one has been open for 5 s and never sent a request, that happens to it instead.
 
 ## What's proved
